@@ -1,0 +1,37 @@
+const id = "030000005e0400008e02000014010000"
+
+fn rewritten(line: Str) -> Text { Entry.parse(line).line() }
+
+test "a tidy line is written as it was read" {
+  line = "{id},Pad: №1,b:b1,a:b0,a:h0.1,+leftx:-a2~,hint:!LABELS:=1,sdk>=:29,"
+  expect rewritten(line) == line
+}
+
+test "blanks, empty pairs and repeated bindings are left out" {
+  expect rewritten("{id.upper_ascii()} , My Pad , a : b00,,guide:,a:b0,type:")
+    == "{id},My Pad,a:b0,"
+}
+
+test "a crc pair moves into the identifier" {
+  expect rewritten("{id},Pad,crc:81b9,a:b0") == "0300b9815e0400008e02000014010000,Pad,a:b0,"
+}
+
+test "a line that can't be understood is refused with the reason" {
+  (line, reason) = each(
+    ("{id}", "expected a device identifier, a name and bindings"),
+    ("{id},,a:b0", "expected a device identifier, a name and bindings"),
+    ("{id},a:b0,b:b1", "expected a device identifier, a name and bindings"),
+    ("0300,Pad,a:b0", "`0300` isn't a device identifier of 32 hex digits"),
+    ("{id},Pad,Pro,a:b0", "`Pro` isn't a pair such as a:b0"),
+    ("{id},Pad,lefttriger:a2", "`lefttriger` isn't a control"),
+    ("{id},Pad,a:0", "`0` isn't an input such as b0, h0.1, a2, +a2 or a2~"),
+    ("{id},Pad,type:x,type:y", "`type` is given twice"),
+    ("{id},Pad,crc:12345", "`crc:12345` isn't a checksum that fits {id}"),
+  )
+  expect Entry.parse(line) fails Invalid { reason }
+}
+
+test "any bindings read back in their order" (bindings: List<Binding>) {
+  entry = Entry { ..Entry.parse("{id},Pad"), bindings: Set.of(bindings).keys() }
+  expect Entry.parse(entry.line()) == entry
+}
