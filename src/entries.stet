@@ -1,6 +1,7 @@
 // One line of a list: `ID,Name,a:b0,leftx:a0,…`.
 import ./bindings { Binding, Input, Target }
 import ./devices { Device }
+import ./sources { Invalid }
 
 pub data Entry {
   device: Device,
@@ -12,9 +13,6 @@ pub data Entry {
 }
 
 const extra_keys: List<Text> = ["hint", "sdk>=", "sdk<=", "type", "face", "platform"]
-
-// Why a line can't be used.
-pub type Invalid { pub reason: Text }
 
 // What the pairs of a line say.
 data Pairs { bindings: List<Binding>, others: Map<Text, Text> }

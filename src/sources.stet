@@ -1,0 +1,45 @@
+// The lines of an input file, and what's wrong with them.
+
+pub data Source { name: Text, lines: List<List<u8>> }
+
+pub data Place { file: Text, line_number: Int }
+
+pub Place is Shown {
+  fn text(self) -> Text { "{@file}:{@line_number}" }
+}
+
+// Why a line can't be used.
+pub data Invalid { reason: Text }
+
+pub data Problem { place: Place, reason: Text }
+
+pub Problem is Shown {
+  fn text(self) -> Text { "{@place}: {@reason}" }
+}
+
+// Returns none for a blank line or a comment.
+fn content(line: [u8]) -> Str? {
+  // This covers comments too, since a file whose lines end in a bare CR would be one long comment.
+  if line.any(byte => byte < ' ' and byte != '\t') {
+    fail Invalid { reason: "the line has a control character" }
+  }
+
+  trimmed = line.trim()
+  if trimmed.is_empty() or trimmed.starts_with("#") { return none }
+  trimmed.utf8() else fail Invalid { reason: "the line isn't UTF-8" }
+}
+
+// Calls `handle` for each line that says something, and returns a problem for each that's invalid.
+pub fn Source.each_line(self, handle: fn(Str, Place) fails Invalid) -> List<Problem> {
+  var problems = List<Problem>()
+  for index, line in @lines {
+    place = Place { file: @name, line_number: index + 1 }
+    {
+      if content(line) is some(text) { handle(text, place) }
+    } catch e {
+      problems.push(Problem { place, reason: e.reason })
+    }
+  }
+
+  problems
+}
