@@ -53,6 +53,10 @@ pub fn Part.overlaps(self, other: Part) -> Bool {
 pub data Target { control: Control, part: Part = :whole }
   where part == :whole or control.kind == :stick
 
+pub fn Target.overlaps(self, other: Target) -> Bool {
+  @control == other.control and @part.overlaps(other.part)
+}
+
 // The directions of a hat (a directional pad), as a sum of 1 up, 2 right, 4 down and 8 left.
 pub type Directions = u8 where 1 <= it <= 15
 

@@ -1,25 +1,58 @@
 // The entries that are left once each list has been layered over the ones before it.
+import ./changes { Change }
 import ./devices { Device }
 import ./entries { Entry }
-import ./sources { Problem, Source }
+import ./sources { Invalid, Problem, Source }
+
+// A removed entry keeps its slot, so that removing one doesn't move the others.
+data Slot { entry: Entry? = none }
 
 pub type Catalog {
   // In the order in which the devices were first listed.
-  by_device: Map<Device, Entry> = Map(),
+  slots: Map<Device, Slot> = Map(),
 }
 
-fn Catalog.put(edit self, take entry: Entry) {
-  device = entry.device
-  @by_device[device] = entry
+fn Catalog.entry(self, device: Device) -> Entry? { try @slots.get(device)?.entry }
+
+// A correction to an entry that isn't there fails, since its identifier is probably mistyped.
+fn Catalog.apply(edit self, change: Change) {
+  spec before = (old self).entry(change.device())
+  claim fails == (change is not :put(_) and before is none)
+  claim if fails { identical(self, old self) }
+  claim if change is :put(entry) { @entry(entry.device) == entry }
+  claim if change is :remove(device) { @entry(device) is none }
+  claim if change is :amend(amendment) and before is some(entry) {
+    @entry(amendment.device) == entry.amended(amendment)
+  }
+
+  claim every other: Device {
+    other == change.device() or @entry(other) == (old self).entry(other)
+  }
+
+  device = change.device()
+  entry: Entry? = match change {
+    :put(whole) => whole
+    :amend(amendment) => {
+      earlier = @entry(device) else fail Invalid { reason: "{device} has no entry to amend" }
+      earlier.amended(amendment)
+    }
+    :remove(_) => {
+      if @entry(device) is none { fail Invalid { reason: "{device} has no entry to remove" } }
+      none
+    }
+  }
+
+  edit slot = @slots.get_or_insert(device, Slot {})
+  slot.entry = entry
 }
 
-pub fn Catalog.entries(self) -> List<Entry> { @by_device.values() }
+pub fn Catalog.entries(self) -> List<Entry> { @slots.filter_map((_, slot) => slot.entry) }
 
 // A line that has a problem changes nothing.
 pub fn merge(lists: [Source]) -> (Catalog, List<Problem>) {
   var catalog = Catalog {}, problems = List<Problem>()
   for list in lists {
-    problems += list.each_line((line, _) => catalog.put(Entry.parse(line)))
+    problems += list.each_line((line, _) => catalog.apply(Change.parse(line)))
   }
 
   (catalog, problems)

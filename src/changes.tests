@@ -1,6 +1,11 @@
 const id = "030000005e0400008e02000014010000"
 
-fn rewritten(line: Str) -> Text { Entry.parse(line).line() }
+fn parse_whole(line: Str) -> Entry {
+  :put(entry) = Change.parse(line) else panic("not a whole entry")
+  entry
+}
+
+fn rewritten(line: Str) -> Text { parse_whole(line).line() }
 
 test "a tidy line is written as it was read" {
   line = "{id},Pad: №1,b:b1,a:b0,a:h0.1,+leftx:-a2~,hint:!LABELS:=1,sdk>=:29,"
@@ -27,11 +32,15 @@ test "a line that can't be understood is refused with the reason" {
     ("{id},Pad,a:0", "`0` isn't an input such as b0, h0.1, a2, +a2 or a2~"),
     ("{id},Pad,type:x,type:y", "`type` is given twice"),
     ("{id},Pad,crc:12345", "`crc:12345` isn't a checksum that fits {id}"),
+    ("+{id},Pad,a:b0", "`Pad` isn't a pair such as a:b0"),
+    ("+{id},name:", "the name is empty"),
+    ("+{id},name:a:b0", "the name `a:b0` looks like a pair"),
+    ("-{id},guide:", "a removal takes the whole entry. To unbind a control, write +ID,guide:"),
   )
-  expect Entry.parse(line) fails Invalid { reason }
+  expect Change.parse(line) fails Invalid { reason }
 }
 
 test "any bindings read back in their order" (bindings: List<Binding>) {
-  entry = Entry { ..Entry.parse("{id},Pad"), bindings: Set.of(bindings).keys() }
-  expect Entry.parse(entry.line()) == entry
+  entry = Entry { ..parse_whole("{id},Pad"), bindings: Set.of(bindings).keys() }
+  expect parse_whole(entry.line()) == entry
 }

@@ -1,0 +1,42 @@
+const pad = "030000005e0400008e02000014010000"
+const revised = "030000005e0400008e02000015010000"
+
+// Returns the merged list, and then its problems.
+fn merged(lines: [Str]) -> List<Text> {
+  (catalog, problems) = merge([Source { name: "list", lines: lines.map(line => copy line.bytes) }])
+  catalog.entries().map(entry => entry.line()) + problems.map(problem => "{problem}")
+}
+
+test "an amendment changes only what it names" {
+  (pairs, expected) = each(
+    ("a:b5", "Pad,b:b1,leftx:a0,+lefty:b2,-lefty:b3,a:b5,type:old,"),
+    ("b:,y:", "Pad,a:b0,a:b9,leftx:a0,+lefty:b2,-lefty:b3,type:old,"),
+    ("lefty:a1~", "Pad,a:b0,a:b9,b:b1,leftx:a0,lefty:a1~,type:old,"),
+    ("-lefty:b4", "Pad,a:b0,a:b9,b:b1,leftx:a0,+lefty:b2,-lefty:b4,type:old,"),
+    ("+leftx:b4", "Pad,a:b0,a:b9,b:b1,+lefty:b2,-lefty:b3,+leftx:b4,type:old,"),
+    ("name:New,type:,face:abxy", "New,a:b0,a:b9,b:b1,leftx:a0,+lefty:b2,-lefty:b3,face:abxy,"),
+  )
+  entry = "{pad},Pad,a:b0,a:b9,b:b1,leftx:a0,+lefty:b2,-lefty:b3,type:old"
+  expect merged([entry, "+{pad},{pairs}"]) == ["{pad},{expected}"]
+}
+
+test "a removal leaves other revisions, and an entry that comes back has its old place" {
+  lines: List<Text> = ["{pad},Pad,a:b0", "{revised},Revised,a:b1", "-{pad}"]
+  expect merged(lines.map(line => line[..])) == ["{revised},Revised,a:b1,"]
+  expect merged([lines[0], lines[1], lines[2], "{pad},Back"])
+    == ["{pad},Back,", "{revised},Revised,a:b1,"]
+}
+
+test "a correction to a missing entry is a problem" {
+  expect merged(["{pad},Pad", "+{revised},a:b0", "-{pad}", "-{pad}", "+{pad},a:b0"]) == [
+    "list:2: {revised} has no entry to amend",
+    "list:4: {pad} has no entry to remove",
+    "list:5: {pad} has no entry to amend",
+  ]
+}
+
+test "entries for two checksums are kept apart, however they're written" {
+  checked = "0300b9815e0400008e02000014010000"
+  expect merged(["{pad},Plain", "{pad},Checked,crc:81b9", "+{checked},a:b0"])
+    == ["{pad},Plain,", "{checked},Checked,a:b0,"]
+}

@@ -1,0 +1,105 @@
+// Each line of a list asks for one change:
+//
+//     ID,Name,a:b0,leftx:a0,…    gives a device this entry
+//     +ID,a:b1,guide:,name:Pad   amends its entry
+//     -ID                        removes its entry
+import ./bindings { Binding, Input, Target }
+import ./devices { Device }
+import ./entries { Amendment, Entry }
+import ./sources { Invalid }
+
+pub type Change = put(Entry) | amend(Amendment) | remove(Device)
+
+pub fn Change.device(self) -> Device {
+  match self {
+    :put(entry) => entry.device
+    :amend(amendment) => amendment.device
+    :remove(device) => device
+  }
+}
+
+const extra_keys: List<Text> = ["hint", "sdk>=", "sdk<=", "type", "face", "platform"]
+
+fn is_key(key: Str) -> Bool {
+  Target.parse(key) is not none or key == "crc" or key == "name" or extra_keys.has(key)
+}
+
+// Reads the pairs of any kind of line, as an amendment to the device's entry.
+fn parse_pairs(id: Str, fields: [Str]) -> Amendment {
+  var targets = Set<Target>(), bindings = Set<Binding>(), others = Map<Text, Text>()
+  for field in fields {
+    if field.is_empty() { continue }
+    (before, some(after)) = field.cut(':')
+      else fail Invalid { reason: "`{field}` isn't a pair such as a:b0" }
+    key = before.trim()
+    value = after.trim()
+    if not is_key(key) { fail Invalid { reason: "`{key}` isn't a control" } }
+
+    if Target.parse(key) is some(target) {
+      targets.add(target)
+      if value.is_empty() { continue }
+      input = Input.parse(value)
+        else fail Invalid { reason: "`{value}` isn't an input such as b0, h0.1, a2, +a2 or a2~" }
+      bindings.add(Binding { target, input })
+    } else {
+      if others.has(key) { fail Invalid { reason: "`{key}` is given twice" } }
+      others[key] = value
+    }
+  }
+
+  device = parse_device(id, others.get("crc"))
+  name: Text? = others.get("name")
+  if name == "" { fail Invalid { reason: "the name is empty" } }
+  if name is some(text) and not is_name(text) {
+    fail Invalid { reason: "the name `{text}` looks like a pair" }
+  }
+
+  others.retain((key, _) => extra_keys.has(key))
+  Amendment { device, name, targets: targets.keys(), bindings: bindings.keys(), extras: others }
+}
+
+// A `crc` pair is another way to write the checksum that's part of an identifier.
+fn parse_device(id: Str, crc: Text?) -> Device {
+  device = Device.parse(id)
+    else fail Invalid { reason: "`{id}` isn't a device identifier of 32 hex digits" }
+  digits = crc else return device
+  if digits.parse_digits(16) is some(number) and u16.of(number) is some(checksum) {
+    if device.with_checksum(checksum) is some(checked) { return checked }
+  }
+
+  fail Invalid { reason: "`crc:{digits}` isn't a checksum that fits {device}" }
+}
+
+// Without this test, a line that has no name would lose its first binding.
+fn is_name(text: Str) -> Bool {
+  (key, value) = text.cut(':')
+  not text.is_empty() and (value is none or not is_key(key.trim()))
+}
+
+fn parse_entry(fields: [Str]) -> Entry {
+  if fields.size < 2 or not is_name(fields[1]) {
+    fail Invalid { reason: "expected a device identifier, a name and bindings" }
+  }
+
+  pairs = parse_pairs(fields[0], fields[2..])
+  Entry { device: pairs.device, name: fields[1], bindings: [] }.amended(pairs)
+}
+
+fn parse_removal(id: Str, fields: [Str]) -> Device {
+  pairs = parse_pairs(id, fields)
+  has_extras = pairs.extras.any((key, _) => key != "platform")
+  if has_extras or pairs.name is not none or not pairs.targets.is_empty() {
+    fail Invalid {
+      reason: "a removal takes the whole entry. To unbind a control, write +ID,guide:",
+    }
+  }
+
+  pairs.device
+}
+
+pub fn Change.parse(line: Str) -> Change {
+  fields = line.split(',').map(field => field.trim())
+  if fields[0].strip_prefix("+") is some(id) { return :amend(parse_pairs(id, fields[1..])) }
+  if fields[0].strip_prefix("-") is some(id) { return :remove(parse_removal(id, fields[1..])) }
+  :put(parse_entry(fields))
+}
