@@ -2,12 +2,14 @@
 import ./changes { Change }
 import ./devices { Device }
 import ./entries { Entry }
+import ./platforms
 import ./sources { Invalid, Problem, Source }
 
 // A removed entry keeps its slot, so that removing one doesn't move the others.
 data Slot { entry: Entry? = none }
 
 pub type Catalog {
+  pub readonly platform: Text?,
   // In the order in which the devices were first listed.
   slots: Map<Device, Slot> = Map(),
 }
@@ -49,10 +51,12 @@ fn Catalog.apply(edit self, change: Change) {
 pub fn Catalog.entries(self) -> List<Entry> { @slots.filter_map((_, slot) => slot.entry) }
 
 // A line that has a problem changes nothing.
-pub fn merge(lists: [Source]) -> (Catalog, List<Problem>) {
-  var catalog = Catalog {}, problems = List<Problem>()
+pub fn merge(lists: [Source], platform: Text? = none) -> (Catalog, List<Problem>) {
+  var catalog = Catalog { platform }, problems = List<Problem>()
   for list in lists {
-    problems += list.each_line((line, _) => catalog.apply(Change.parse(line)))
+    problems += list.each_line((line, _) => {
+      if platforms.is_for(line, platform) { catalog.apply(Change.parse(line)) }
+    })
   }
 
   (catalog, problems)

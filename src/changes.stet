@@ -18,10 +18,10 @@ pub fn Change.device(self) -> Device {
   }
 }
 
-const extra_keys: List<Text> = ["hint", "sdk>=", "sdk<=", "type", "face", "platform"]
+const extra_keys: List<Text> = ["hint", "sdk>=", "sdk<=", "type", "face"]
 
 fn is_key(key: Str) -> Bool {
-  Target.parse(key) is not none or key == "crc" or key == "name" or extra_keys.has(key)
+  Target.parse(key) is not none or key is "crc" | "name" | "platform" or extra_keys.has(key)
 }
 
 // Reads the pairs of any kind of line, as an amendment to the device's entry.
@@ -87,8 +87,7 @@ fn parse_entry(fields: [Str]) -> Entry {
 
 fn parse_removal(id: Str, fields: [Str]) -> Device {
   pairs = parse_pairs(id, fields)
-  has_extras = pairs.extras.any((key, _) => key != "platform")
-  if has_extras or pairs.name is not none or not pairs.targets.is_empty() {
+  if pairs.name is not none or not pairs.targets.is_empty() or not pairs.extras.is_empty() {
     fail Invalid {
       reason: "a removal takes the whole entry. To unbind a control, write +ID,guide:",
     }

@@ -11,10 +11,11 @@ pub data Entry {
   extras: Map<Text, Text> = Map(),
 }
 
-pub fn Entry.line(self) -> Text {
+pub fn Entry.line(self, platform: Text? = none) -> Text {
   var line = "{@device},{@name},"
   for binding in @bindings { line.add("{binding},") }
   for key, value in @extras { line.add("{key}:{value},") }
+  if platform is some(name) { line.add("platform:{name},") }
   line
 }
 

@@ -3,11 +3,13 @@ import cli
 import io
 import printf
 import ./catalog { Catalog, merge }
+import ./platforms { Platform, Tally }
 import ./sources { Source }
 
 // Merges lists of gamepad mappings. A later line wins over an earlier one.
 data Options {
-  skip_invalid: Bool,  // report the invalid lines of a list, and go on without them
+  platform: Platform?,  // the platform to keep, if the lists name several
+  skip_invalid: Bool,   // report the invalid lines of a list, and go on without them
   command: Command,
 }
 
@@ -20,7 +22,7 @@ data Build {
   out: cli.File?,  // where to save the list, in place of standard output
 }
 
-Options is cli.Cli { command as "COMMAND" }
+Options is cli.Cli { platform as "-p --platform NAME", command as "COMMAND" }
 Build is cli.Cli { out as "-o --out FILE" }
 
 type Failure = bad_input(Text) | write_failed(Text)
@@ -39,8 +41,21 @@ fn read_source(path: Path) -> Source {
   }
 }
 
+fn listed(tallies: [Tally]) -> Text { tallies.map(tally => "{tally}").join(", ") }
+
+fn select_platform(lists: [Source], wanted: Platform?) -> Text? {
+  selection = platforms.select(lists, wanted) catch e {
+    fail Failure.bad_input("--platform has to choose one of: {listed(e.platforms)}")
+  }
+
+  // This is how a mistyped platform in a correction gets noticed.
+  if not selection.left_out.is_empty() { warn("padlist: left out {listed(selection.left_out)}") }
+  selection.platform
+}
+
 fn load(options: Options, lists: Lists) -> Catalog {
-  (catalog, problems) = merge(lists.map(list => read_source(list.path())))
+  layers = lists.map(list => read_source(list.path()))
+  (catalog, problems) = merge(layers, select_platform(layers, options.platform))
   for problem in problems { warn("{problem}") }
   if not problems.is_empty() and not options.skip_invalid {
     count = problems.size.with_noun("invalid line", "invalid lines")
@@ -73,7 +88,7 @@ fn refuse_to_overwrite(inputs: [cli.File], out: Path) {
 fn build(options: Options, lists: Lists, out: Path?) -> u8 {
   if out is some(path) { refuse_to_overwrite(lists, path) }
   catalog = load(options, lists)
-  write_lines(out, catalog.entries().map(entry => entry.line()))
+  write_lines(out, catalog.entries().map(entry => entry.line(catalog.platform)))
   0
 }
 

@@ -57,6 +57,38 @@ test "invalid lines are all reported, and stop the build unless they're skipped"
   })
 }
 
+test "a list is built for one platform" with scenarios {
+  with_tool(() => {
+    write_file(
+      "all",
+      """
+        {pad},Pad,a:b0,platform:Linux,
+        {pad},Pad,a:b7,oops,platform:Mac OS X,
+        {stick},Stick,platform:linux,a:b2,
+        """,
+    )
+    write_file("patch", "+{pad},b:b1\n-{stick},platform:Mac OS X\n")
+    expect run_command("build all patch -p LINUX") == CommandResult {
+      stdout: "{pad},Pad,a:b0,b:b1,platform:Linux,\n{stick},Stick,a:b2,platform:Linux,\n",
+      stderr: "padlist: left out Mac OS X (2 lines)\n",
+    }
+
+    choose = "padlist: --platform has to choose one of: Linux (2 lines), Mac OS X (1 line)\n"
+    expect run_command("build all") == refused(choose)
+    expect run_command("build all -p Linx") == refused(choose)
+    expect run_command("build fixes -p Linux,a:b0").exit_code == 2
+  })
+}
+
+test "a line that names no platform is given the list's" with scenarios {
+  with_tool(() => {
+    write_file("linux", "{pad},Pad,a:b0,platform:Linux,\n")
+    expected = CommandResult { stdout: "{pad},Fixed Pad,a:b3,b:b1,platform:Linux,\n" }
+    expect run_command("build linux fixes") == expected
+    expect run_command("build fixes -p Linux") == expected
+  })
+}
+
 test "files that can't be used" with scenarios {
   with_tool(() => {
     expect run_command("build missing") == refused("padlist: missing: no such file or folder\n")

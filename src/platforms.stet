@@ -1,0 +1,65 @@
+// A list can cover several platforms, which number a device's inputs differently. Each run is for
+// one of them. A line that names no platform is for all.
+import ./sources { Source }
+
+pub type Platform = Text
+  where not it.is_empty() and it == it.trim() and it.bytes.all(byte => byte >= ' ' and byte != ','),
+    "has to be one name, such as Linux"
+
+// This doesn't parse the rest of the line, since a mistake for another platform doesn't matter.
+fn named_in(line: Str) -> List<Text> {
+  var names = List<Text>()
+  for field in line.split(',') {
+    (key, some(name)) = field.cut(':') else continue
+    if key.trim() == "platform" and not name.is_blank() { names.push(name.trim()) }
+  }
+
+  names
+}
+
+pub fn is_for(line: Str, platform: Text?) -> Bool {
+  wanted = platform else return true
+  names = named_in(line)
+  names.is_empty() or names.any(name => name.equals_no_case_ascii(wanted))
+}
+
+// A platform as it's first spelled, and how many lines name it.
+pub data Tally { name: Text, lines: Int }
+
+pub Tally is Shown {
+  fn text(self) -> Text { "{@name} ({@lines.with_noun("line", "lines")})" }
+}
+
+fn tally(lists: [Source]) -> List<Tally> {
+  var tallies = Map<Text, Tally>()
+  for list in lists {
+    // The merge reports the problems.
+    _ = list.each_line((line, _) => {
+      for name in named_in(line) {
+        edit found = tallies.get_or_insert(name.lower_ascii(), Tally { name, lines: 0 })
+        found.lines += 1
+      }
+    })
+  }
+
+  tallies.values()
+}
+
+pub data Selection { platform: Text?, left_out: List<Tally> }
+
+// The lists name several platforms, or only others than the one that was asked for.
+pub data Unclear { platforms: List<Tally> }
+
+pub fn select(lists: [Source], wanted: Platform?) -> Selection {
+  platforms = tally(lists)
+  name = wanted else {
+    if platforms.size > 1 { fail Unclear { platforms } }
+    return Selection { platform: platforms.first()?.name, left_out: [] }
+  }
+
+  if platforms.is_empty() { return Selection { platform: name, left_out: [] } }
+
+  chosen = platforms.first_where(each => each.name.equals_no_case_ascii(name))
+    else fail Unclear { platforms }
+  Selection { platform: chosen.name, left_out: platforms.filter(each => each != chosen) }
+}
