@@ -3,10 +3,13 @@ import ./changes { Change }
 import ./devices { Device }
 import ./entries { Entry }
 import ./platforms
-import ./sources { Invalid, Problem, Source }
+import ./sources { Invalid, Place, Problem, Source }
 
-// A removed entry keeps its slot, so that removing one doesn't move the others.
-data Slot { entry: Entry? = none }
+pub type Action = added | replaced | amended | removed
+pub data Event { action: Action, place: Place }
+
+// A removed entry keeps its slot, for the sake of its history.
+data Slot { entry: Entry? = none, history: List<Event> = [] }
 
 pub type Catalog {
   pub readonly platform: Text?,
@@ -17,7 +20,7 @@ pub type Catalog {
 fn Catalog.entry(self, device: Device) -> Entry? { try @slots.get(device)?.entry }
 
 // A correction to an entry that isn't there fails, since its identifier is probably mistyped.
-fn Catalog.apply(edit self, change: Change) {
+fn Catalog.apply(edit self, change: Change, place: Place) {
   spec before = (old self).entry(change.device())
   claim fails == (change is not :put(_) and before is none)
   claim if fails { identical(self, old self) }
@@ -32,30 +35,33 @@ fn Catalog.apply(edit self, change: Change) {
   }
 
   device = change.device()
-  entry: Entry? = match change {
-    :put(whole) => whole
+  (action, entry): (Action, Entry?) = match change {
+    :put(whole) => (if @entry(device) is none { :added } else { :replaced }, whole)
     :amend(amendment) => {
       earlier = @entry(device) else fail Invalid { reason: "{device} has no entry to amend" }
-      earlier.amended(amendment)
+      (:amended, earlier.amended(amendment))
     }
     :remove(_) => {
       if @entry(device) is none { fail Invalid { reason: "{device} has no entry to remove" } }
-      none
+      (:removed, none)
     }
   }
 
   edit slot = @slots.get_or_insert(device, Slot {})
   slot.entry = entry
+  slot.history.push(Event { action, place })
 }
 
 pub fn Catalog.entries(self) -> List<Entry> { @slots.filter_map((_, slot) => slot.entry) }
+
+pub fn Catalog.history(self, device: Device) -> List<Event> { @slots.get(device)?.history else [] }
 
 // A line that has a problem changes nothing.
 pub fn merge(lists: [Source], platform: Text? = none) -> (Catalog, List<Problem>) {
   var catalog = Catalog { platform }, problems = List<Problem>()
   for list in lists {
-    problems += list.each_line((line, _) => {
-      if platforms.is_for(line, platform) { catalog.apply(Change.parse(line)) }
+    problems += list.each_line((line, place) => {
+      if platforms.is_for(line, platform) { catalog.apply(Change.parse(line), place) }
     })
   }
 

@@ -4,6 +4,7 @@ import io
 import printf
 import ./catalog { Catalog, merge }
 import ./platforms { Platform, Tally }
+import ./reports
 import ./sources { Source }
 
 // Merges lists of gamepad mappings. A later line wins over an earlier one.
@@ -15,6 +16,7 @@ data Options {
 
 type Command =
   | build(lists: Lists, Build)  // write one compact list
+  | check(lists: Lists)         // list the bindings that compete for one input
 
 type Lists = List<cli.File> where it.size > 0
 
@@ -73,6 +75,10 @@ fn write_lines(out: Path?, lines: [Text]) {
   }
 }
 
+fn print_report(lines: [Text]) {
+  write_lines(none, lines.map(line => printf.replace_control_chars(line)))
+}
+
 fn refuse_to_overwrite(inputs: [cli.File], out: Path) {
   for input in inputs {
     is_same = io.is_same_file(input.path(), out) catch e {
@@ -88,13 +94,21 @@ fn refuse_to_overwrite(inputs: [cli.File], out: Path) {
 fn build(options: Options, lists: Lists, out: Path?) -> u8 {
   if out is some(path) { refuse_to_overwrite(lists, path) }
   catalog = load(options, lists)
+  for line in reports.conflict_lines(catalog) { warn(line) }
   write_lines(out, catalog.entries().map(entry => entry.line(catalog.platform)))
   0
+}
+
+fn check(catalog: Catalog) -> u8 {
+  lines = reports.conflict_lines(catalog)
+  print_report(lines)
+  if lines.is_empty() { 0 } else { 1 }
 }
 
 fn run(options: Options) -> u8 {
   match options.command {
     :build(lists, Build { out }) => build(options, lists, out?.path())
+    :check(lists) => check(load(options, lists))
   }
 }
 

@@ -89,6 +89,32 @@ test "a line that names no platform is given the list's" with scenarios {
   })
 }
 
+test "conflicts fail a check, and are warnings in a build" with scenarios {
+  with_tool(() => {
+    expect run_command("check community") == CommandResult {}
+
+    write_file("patch", "# Add a stick\n+{stick},lefty:a1~\n")
+    found = """
+      patch:2: Stick: dpup:-a1 and lefty:a1~ compete for one input
+      patch:2: Stick: dpdown:+a1 and lefty:a1~ compete for one input
+
+      """
+    expect run_command("check community patch") == CommandResult { exit_code: 1, stdout: found }
+    expect run_command("build community patch -o out") == CommandResult { stderr: found }
+
+    write_file("cure", "+{stick},dpup:h0.1,dpdown:h0.4\n")
+    expect run_command("check community patch cure") == CommandResult {}
+  })
+}
+
+test "a name can't control the terminal through a report" with scenarios {
+  with_tool(() => {
+    write_file("sly", "{pad},Pad\u{9b}2J,a:b0,b:b0\n")
+    expect run_command("check sly").stdout
+      == "sly:1: Pad\u{fffd}2J: a:b0 and b:b0 compete for one input\n"
+  })
+}
+
 test "files that can't be used" with scenarios {
   with_tool(() => {
     expect run_command("build missing") == refused("padlist: missing: no such file or folder\n")
