@@ -2,6 +2,7 @@
 import ./changes { Change }
 import ./devices { Device }
 import ./entries { Entry }
+import ./layouts { Swap }
 import ./platforms
 import ./sources { Invalid, Place, Problem, Source }
 
@@ -13,6 +14,8 @@ data Slot { entry: Entry? = none, history: List<Event> = [] }
 
 pub type Catalog {
   pub readonly platform: Text?,
+  // It's applied to entries on their way out, so that corrections are in the lists' own terms.
+  pub readonly layout: List<Swap>,
   // In the order in which the devices were first listed.
   slots: Map<Device, Slot> = Map(),
 }
@@ -52,13 +55,22 @@ fn Catalog.apply(edit self, change: Change, place: Place) {
   slot.history.push(Event { action, place })
 }
 
-pub fn Catalog.entries(self) -> List<Entry> { @slots.filter_map((_, slot) => slot.entry) }
+pub fn Catalog.entries(self) -> List<Entry> {
+  @slots.filter_map((_, slot) => {
+    entry = try slot.entry
+    Entry { ..entry, bindings: layouts.compose(entry.bindings, @layout) }
+  })
+}
 
 pub fn Catalog.history(self, device: Device) -> List<Event> { @slots.get(device)?.history else [] }
 
 // A line that has a problem changes nothing.
-pub fn merge(lists: [Source], platform: Text? = none) -> (Catalog, List<Problem>) {
-  var catalog = Catalog { platform }, problems = List<Problem>()
+pub fn merge(
+  lists: [Source],
+  platform: Text? = none,
+  layout: [Swap] = [],
+) -> (Catalog, List<Problem>) {
+  var catalog = Catalog { platform, layout }, problems = List<Problem>()
   for list in lists {
     problems += list.each_line((line, place) => {
       if platforms.is_for(line, platform) { catalog.apply(Change.parse(line), place) }

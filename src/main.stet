@@ -3,6 +3,7 @@ import cli
 import io
 import printf
 import ./catalog { Catalog, merge }
+import ./layouts { Swap }
 import ./platforms { Platform, Tally }
 import ./reports
 import ./sources { Source }
@@ -10,6 +11,8 @@ import ./sources { Source }
 // Merges lists of gamepad mappings. A later line wins over an earlier one.
 data Options {
   platform: Platform?,  // the platform to keep, if the lists name several
+  layout: cli.File?,    // the handheld's layout, with lines such as `swap a b`
+  swap: List<Swap>,     // exchange two controls, after the layout
   skip_invalid: Bool,   // report the invalid lines of a list, and go on without them
   command: Command,
 }
@@ -24,7 +27,10 @@ data Build {
   out: cli.File?,  // where to save the list, in place of standard output
 }
 
-Options is cli.Cli { platform as "-p --platform NAME", command as "COMMAND" }
+Options is cli.Cli {
+  platform as "-p --platform NAME", swap as "--swap A=B", command as "COMMAND"
+}
+
 Build is cli.Cli { out as "-o --out FILE" }
 
 type Failure = bad_input(Text) | write_failed(Text)
@@ -55,9 +61,19 @@ fn select_platform(lists: [Source], wanted: Platform?) -> Text? {
   selection.platform
 }
 
+// An invalid line here would affect every entry, so it can't be skipped.
+fn read_layout(file: cli.File?) -> List<Swap> {
+  named = file else return []
+  (swaps, problems) = layouts.parse(read_source(named.path()))
+  for problem in problems { warn("{problem}") }
+  if not problems.is_empty() { fail Failure.bad_input("stopped by an invalid layout") }
+  swaps
+}
+
 fn load(options: Options, lists: Lists) -> Catalog {
+  layout = read_layout(options.layout) + options.swap
   layers = lists.map(list => read_source(list.path()))
-  (catalog, problems) = merge(layers, select_platform(layers, options.platform))
+  (catalog, problems) = merge(layers, select_platform(layers, options.platform), layout)
   for problem in problems { warn("{problem}") }
   if not problems.is_empty() and not options.skip_invalid {
     count = problems.size.with_noun("invalid line", "invalid lines")
@@ -92,7 +108,11 @@ fn refuse_to_overwrite(inputs: [cli.File], out: Path) {
 }
 
 fn build(options: Options, lists: Lists, out: Path?) -> u8 {
-  if out is some(path) { refuse_to_overwrite(lists, path) }
+  if out is some(path) {
+    refuse_to_overwrite(lists, path)
+    if options.layout is some(layout) { refuse_to_overwrite([layout], path) }
+  }
+
   catalog = load(options, lists)
   for line in reports.conflict_lines(catalog) { warn(line) }
   write_lines(out, catalog.entries().map(entry => entry.line(catalog.platform)))

@@ -115,6 +115,40 @@ test "a name can't control the terminal through a report" with scenarios {
   })
 }
 
+test "the layout comes after the corrections, and --swap after the layout" with scenarios {
+  with_tool(() => {
+    write_file("patch", "+{pad},a:b9\n")
+    write_file("layout", "swap a b\n")
+    expect run_command("build fixes patch --swap b=x --layout layout")
+      == CommandResult { stdout: "{pad},Fixed Pad,a:b1,x:b9,\n" }
+    expect run_command("build fixes --layout layout -o layout")
+      == refused("padlist: --out would overwrite the input layout\n")
+  })
+}
+
+test "the same swap twice restores the list, in one run or in two" with scenarios {
+  with_tool(() => {
+    expect run_command("build community fixes --swap a=b --swap b=a").stdout == merged
+    expect run_command("build community fixes --swap a=b -o out") == CommandResult {}
+    expect read_file("out") != merged
+    expect run_command("build out --swap a=b").stdout == merged
+  })
+}
+
+test "an invalid swap always stops the run" with scenarios {
+  with_tool(() => {
+    rule = "two different controls, both stick axes or both buttons or triggers"
+    write_file("layout", "swap a leftx\n")
+    expect run_command("build fixes --layout layout --skip-invalid") == refused("""
+      layout:1: expected a line like `swap a b`, with {rule}
+      padlist: stopped by an invalid layout
+
+      """)
+    expect run_command("build fixes --swap a=q")
+      == refused("padlist: --swap has to be like a=b, with {rule} (see --help)\n")
+  })
+}
+
 test "files that can't be used" with scenarios {
   with_tool(() => {
     expect run_command("build missing") == refused("padlist: missing: no such file or folder\n")

@@ -1,0 +1,112 @@
+// A handheld's own layout is a sequence of swaps, so it can move a binding but never lose one.
+import ./bindings { Binding, Control, Target }
+import ./sources { Invalid, Problem, Source }
+
+// A stick's axis may be bound in halves, which no other control could take over.
+fn can_swap(first: Control, second: Control) -> Bool {
+  first != second and (first.kind == :stick) == (second.kind == :stick)
+}
+
+pub data Swap { first: Control, second: Control } where can_swap(first, second)
+
+const swap_rule = "two different controls, both stick axes or both buttons or triggers"
+
+fn parse_swap(first_name: Str, second_name: Str) -> Swap? {
+  first = try Control.from_name(first_name)
+  second = try Control.from_name(second_name)
+  if not can_swap(first, second) { return none }
+  Swap { first, second }
+}
+
+pub Swap is Shown {
+  fn text(self) -> Text { "{@first.name}={@second.name}" }
+}
+
+pub Swap is FromText {
+  misfit = "has to be like a=b, with {swap_rule}"
+
+  fn read(text: Str) -> Swap? {
+    (first, second) = text.cut('=')
+    parse_swap(first, try second)
+  }
+}
+
+// Each line of a layout file is like `swap a b`.
+pub fn parse(source: Source) -> (List<Swap>, List<Problem>) {
+  var swaps = List<Swap>()
+  problems = source.each_line((line, _) => {
+    if line.words().list() is ["swap", first, second] and parse_swap(first, second) is some(found) {
+      swaps.push(found)
+    } else {
+      fail Invalid { reason: "expected a line like `swap a b`, with {swap_rule}" }
+    }
+  })
+
+  (swaps, problems)
+}
+
+fn Swap.moved(self, binding: Binding) -> Binding {
+  Target { control, part } = binding.target
+  other = if control == @first { @second } else if control == @second { @first } else { control }
+  Binding { target: Target { control: other, part }, input: binding.input }
+}
+
+pub fn Swap.apply(self, bindings: [Binding]) -> List<Binding> {
+  claim result.size == bindings.size
+  claim every at, before in bindings {
+    result[at].input == before.input and result[at].target.part == before.target.part
+  }
+
+  claim every at, before in bindings {
+    (before.target.control == @first) == (result[at].target.control == @second)
+      and (before.target.control == @second) == (result[at].target.control == @first)
+  }
+
+  claim every at, before in bindings {
+    before.target.control == @first or before.target.control == @second or result[at] == before
+  }
+
+  bindings.map(binding => @moved(binding))
+}
+
+// The control that gets the bindings of `control` under a layout.
+spec fn destination(control: Control, layout: [Swap]) -> Control {
+  last = layout.last() else return control
+  before = destination(control, layout[..layout.size - 1])
+  if before == last.first {
+    last.second
+  } else if before == last.second {
+    last.first
+  } else {
+    before
+  }
+}
+
+// Each swap acts on what the ones before it left.
+pub fn compose(bindings: [Binding], layout: [Swap]) -> List<Binding> {
+  claim result.size == bindings.size
+  claim every at, before in bindings {
+    result[at].input == before.input
+      and result[at].target.part == before.target.part
+      and result[at].target.control == destination(before.target.control, layout)
+  }
+
+  var composed = copy bindings
+  for done, exchange in layout {
+    invariant composed.size == bindings.size
+    invariant every at, before in bindings {
+      composed[at].input == before.input
+        and composed[at].target.part == before.target.part
+        and composed[at].target.control == destination(before.target.control, layout[..done])
+    }
+
+    composed = exchange.apply(composed)
+  }
+
+  composed
+}
+
+pub proof fn swapping_twice_restores(bindings: [Binding], exchange: Swap) {
+  claim exchange.apply(exchange.apply(bindings)) == bindings
+  claim compose(bindings, [exchange, exchange]) == bindings
+}
