@@ -62,6 +62,11 @@ pub fn Catalog.entries(self) -> List<Entry> {
   })
 }
 
+// The devices whose entries were removed for good.
+pub fn Catalog.removed(self) -> List<Device> {
+  @slots.keys().filter(device => @entry(device) is none)
+}
+
 pub fn Catalog.history(self, device: Device) -> List<Event> { @slots.get(device)?.history else [] }
 
 // A line that has a problem changes nothing.

@@ -20,6 +20,12 @@ pub Device is Shown {
   fn text(self) -> Text { @id }
 }
 
+pub Device is FromText {
+  misfit = "has to be a device identifier of 32 hex digits"
+
+  fn read(text: Str) -> Device? { Device.parse(text) }
+}
+
 type Words = [u16; 8]
 
 const checksum_at = 1

@@ -3,7 +3,9 @@ import cli
 import io
 import printf
 import ./catalog { Catalog, merge }
+import ./devices { Device }
 import ./layouts { Swap }
+import ./matching
 import ./platforms { Platform, Tally }
 import ./reports
 import ./sources { Source }
@@ -18,8 +20,9 @@ data Options {
 }
 
 type Command =
-  | build(lists: Lists, Build)  // write one compact list
-  | check(lists: Lists)         // list the bindings that compete for one input
+  | build(lists: Lists, Build)             // write one compact list
+  | check(lists: Lists)                    // list the bindings that compete for one input
+  | explain(device: Device, lists: Lists)  // say which entry a device receives, and why
 
 type Lists = List<cli.File> where it.size > 0
 
@@ -125,10 +128,17 @@ fn check(catalog: Catalog) -> u8 {
   if lines.is_empty() { 0 } else { 1 }
 }
 
+fn explain(catalog: Catalog, device: Device) -> u8 {
+  chosen = matching.choose(catalog.entries(), device)
+  print_report(reports.explanation(catalog, device, chosen))
+  if chosen is none { 1 } else { 0 }
+}
+
 fn run(options: Options) -> u8 {
   match options.command {
     :build(lists, Build { out }) => build(options, lists, out?.path())
     :check(lists) => check(load(options, lists))
+    :explain(device, lists) => explain(load(options, lists), device)
   }
 }
 

@@ -149,6 +149,51 @@ test "an invalid swap always stops the run" with scenarios {
   })
 }
 
+test "an explanation has the entry's history, and the entries that lost" with scenarios {
+  with_tool(() => {
+    older = "030000005e0400008e02000010010000"
+    checked = "0300b9815e0400008e02000014010000"
+    write_file("first", "{older},Older,a:b0\n{checked},Checked,a:b0\n")
+    write_file("patch", "+{pad},guide:b1\n")
+    expect run_command("explain {pad} first community fixes patch --swap a=b") == CommandResult {
+      stdout: """
+        {pad} receives Fixed Pad: an exact match
+          added at community:3
+          replaced at fixes:1
+          amended at patch:1
+          swapped a=b
+          {pad},Fixed Pad,b:b3,a:b1,guide:b1,
+          conflict: a:b1 and guide:b1 compete for one input
+        not {older} (Older, first:1): only a match that ignores the revision
+        not {checked} (Checked, first:2): only for a device with its checksum
+
+        """,
+    }
+
+    newer = "030000005e0400008e02000020010000"
+    write_file("patch", "-{checked}\n")
+    expect run_command("explain {newer} first community patch") == CommandResult {
+      stdout: """
+        {newer} receives Older: a match that ignores the revision
+          added at first:1
+          {older},Older,a:b0,
+        not {pad} (Pad, community:3): as good a match, but later in the list
+        not {checked}: removed at patch:1
+
+        """,
+    }
+  })
+}
+
+test "a device that receives nothing" with scenarios {
+  with_tool(() => {
+    expect run_command("explain {stick} fixes")
+      == CommandResult { exit_code: 1, stdout: "{stick} receives no entry\n" }
+    expect run_command("explain 045e:028e fixes")
+      == refused("padlist: DEVICE has to be a device identifier of 32 hex digits (see --help)\n")
+  })
+}
+
 test "files that can't be used" with scenarios {
   with_tool(() => {
     expect run_command("build missing") == refused("padlist: missing: no such file or folder\n")

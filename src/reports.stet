@@ -1,15 +1,67 @@
 // What the commands say about a catalog.
 import ./catalog { Catalog }
 import ./conflicts
+import ./devices { Device }
+import ./matching { Match }
+import ./sources { Place }
+
+fn last_change(catalog: Catalog, device: Device) -> Place {
+  event = catalog.history(device).last() else panic("every entry came from a line")
+  event.place
+}
 
 // Each line starts with the last place that changed the entry.
 pub fn conflict_lines(catalog: Catalog) -> List<Text> {
   var lines = List<Text>()
   for entry in catalog.entries() {
-    event = catalog.history(entry.device).last() else panic("every entry came from a line")
     for conflict in conflicts.find(entry.bindings) {
-      lines.push("{event.place}: {entry.name}: {conflict}")
+      lines.push("{last_change(catalog, entry.device)}: {entry.name}: {conflict}")
     }
+  }
+
+  lines
+}
+
+fn describe_choice(catalog: Catalog, chosen: Match) -> List<Text> {
+  var lines = List<Text>()
+  for event in catalog.history(chosen.entry.device) {
+    lines.push("  {event.action.name} at {event.place}")
+  }
+
+  for exchange in catalog.layout { lines.push("  swapped {exchange}") }
+  lines.push("  {chosen.entry.line(catalog.platform)}")
+  for conflict in conflicts.find(chosen.entry.bindings) { lines.push("  conflict: {conflict}") }
+  lines
+}
+
+fn why_passed_over(listed: Device, device: Device, chosen: Match?) -> Text {
+  fit = matching.fit(listed, device) else return "only for a device with its checksum"
+  if chosen?.fit == fit {
+    "as good a match, but later in the list"
+  } else {
+    "only {fit.description}"
+  }
+}
+
+// Says what the device receives, and why it doesn't receive the other entries for its model.
+pub fn explanation(catalog: Catalog, device: Device, chosen: Match?) -> List<Text> {
+  var lines: List<Text> = if chosen is some(found) {
+    heading = "{device} receives {found.entry.name}: {found.fit.description}"
+    [heading] + describe_choice(catalog, found)
+  } else {
+    ["{device} receives no entry"]
+  }
+
+  for entry in catalog.entries() {
+    listed = entry.device
+    if listed.model != device.model or listed == chosen?.entry.device { continue }
+    reason = why_passed_over(listed, device, chosen)
+    lines.push("not {listed} ({entry.name}, {last_change(catalog, listed)}): {reason}")
+  }
+
+  for listed in catalog.removed() {
+    if listed.model != device.model { continue }
+    lines.push("not {listed}: removed at {last_change(catalog, listed)}")
   }
 
   lines

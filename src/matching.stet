@@ -1,0 +1,62 @@
+// Which entry a device receives.
+import ./devices { Device }
+import ./entries { Entry }
+
+// The ways in which an entry can suit a device, best first.
+pub table Fit                | description: Str {
+  exact                      | "an exact match"
+  no_checksum                | "the same revision, for any checksum"
+  other_revision             | "a match that ignores the revision"
+  other_revision_no_checksum | "a match that ignores the revision, for any checksum"
+}
+
+// An entry that gives a checksum is only for devices that have it.
+pub fn fit(listed: Device, device: Device) -> Fit? {
+  if listed == device { return :exact }
+  if listed.model != device.model { return none }
+  if listed.checksum != 0 and listed.checksum != device.checksum { return none }
+  if listed.revision == device.revision { return :no_checksum }
+  if listed.checksum == device.checksum { :other_revision } else { :other_revision_no_checksum }
+}
+
+pub data Match { entry: Entry, fit: Fit }
+
+spec fn suits(listed: Device, device: Device) -> Bool {
+  listed.model == device.model and (listed.checksum == 0 or listed.checksum == device.checksum)
+}
+
+// Of the entries that fit equally well, the first wins.
+pub fn choose(entries: [Entry], device: Device) -> Match? {
+  claim (result is not none) == any entry in entries { suits(entry.device, device) }
+  claim if result is some(chosen) {
+    entries.has(chosen.entry) and suits(chosen.entry.device, device)
+  }
+
+  // An exact match wins, wherever it is in the list.
+  claim every entry in entries {
+    if entry.device == device { result is some(chosen) and chosen.entry.device == device }
+  }
+
+  // The revision is never ignored if the right one is there, with or without a checksum.
+  claim every entry in entries {
+    if suits(entry.device, device) and entry.device.revision == device.revision {
+      result is some(chosen) and chosen.entry.device.revision == device.revision
+    }
+  }
+
+  var best: Match? = none
+  for done, entry in entries {
+    invariant if best is some(so_far) { fit(so_far.entry.device, device) == so_far.fit }
+    invariant every seen in entries[..done] {
+      if fit(seen.device, device) is some(other) {
+        best is some(so_far) and Int(so_far.fit) <= Int(other)
+      }
+    }
+
+    found = fit(entry.device, device) else continue
+    if best is some(earlier) and Int(earlier.fit) <= Int(found) { continue }
+    best = Match { entry, fit: found }
+  }
+
+  best
+}
