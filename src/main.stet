@@ -8,6 +8,7 @@ import ./layouts { Swap }
 import ./matching
 import ./platforms { Platform, Tally }
 import ./reports
+import ./samples
 import ./sources { Source }
 
 // Merges lists of gamepad mappings. A later line wins over an earlier one.
@@ -20,9 +21,10 @@ data Options {
 }
 
 type Command =
-  | build(lists: Lists, Build)             // write one compact list
-  | check(lists: Lists)                    // list the bindings that compete for one input
+  | build(lists: Lists, Build)  // write one compact list
+  | check(lists: Lists)  // list the bindings that compete for one input
   | explain(device: Device, lists: Lists)  // say which entry a device receives, and why
+  | translate(device: Device, lists: Lists, Translate)  // show what raw readings do on a device
 
 type Lists = List<cli.File> where it.size > 0
 
@@ -30,20 +32,26 @@ data Build {
   out: cli.File?,  // where to save the list, in place of standard output
 }
 
+data Translate {
+  samples: cli.File?,  // lines such as `b0=1 h0=4 a1=-32768`, in place of standard input
+}
+
 Options is cli.Cli {
   platform as "-p --platform NAME", swap as "--swap A=B", command as "COMMAND"
 }
 
 Build is cli.Cli { out as "-o --out FILE" }
+Translate is cli.Cli { samples as "--samples FILE" }
 
 type Failure = bad_input(Text) | write_failed(Text)
 
 // Messages quote other people's files, which mustn't be able to control the terminal.
 fn warn(message: Str) { io.print_error(printf.replace_control_chars(message)) }
 
-fn read_source(path: Path) -> Source {
+// Reads standard input if there's no path.
+fn read_source(path: Path?) -> Source {
   {
-    reader = io.reader(path)
+    reader = io.reader_or_stdin(path)
     var source = Source { name: reader.name, lines: [] }
     reader.each_line(line => source.lines.push(line))
     source
@@ -134,11 +142,24 @@ fn explain(catalog: Catalog, device: Device) -> u8 {
   if chosen is none { 1 } else { 0 }
 }
 
+fn translate(catalog: Catalog, device: Device, samples_path: Path?) -> u8 {
+  chosen = matching.choose(catalog.entries(), device)
+  print_report([reports.verdict(device, chosen)])
+  found = chosen else return 1
+
+  (lines, problems) = samples.translate(found.entry.bindings, read_source(samples_path))
+  print_report(lines)
+  for problem in problems { warn("{problem}") }
+  if problems.is_empty() { 0 } else { 2 }
+}
+
 fn run(options: Options) -> u8 {
   match options.command {
     :build(lists, Build { out }) => build(options, lists, out?.path())
     :check(lists) => check(load(options, lists))
     :explain(device, lists) => explain(load(options, lists), device)
+    :translate(device, lists, given) =>
+      translate(load(options, lists), device, given.samples?.path())
   }
 }
 

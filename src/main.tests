@@ -194,6 +194,38 @@ test "a device that receives nothing" with scenarios {
   })
 }
 
+test "samples are translated by the entry that the device receives" with scenarios {
+  with_tool(() => {
+    input = "b2=1   a1=-32768\n# centered\na1=0\nb7=1\n"
+    expected = CommandResult {
+      stdout: """
+        {stick} receives Stick: an exact match
+        b2=1 a1=-32768 -> b=1 dpup=1
+        a1=0 -> at rest
+        b7=1 -> at rest
+
+        """,
+    }
+
+    expect run_command("translate {stick} community --swap a=b", input: input) == expected
+    write_file("samples", input)
+    expect run_command("translate {stick} community --swap a=b --samples samples") == expected
+    expect run_command("translate {stick} fixes --samples samples")
+      == CommandResult { exit_code: 1, stdout: "{stick} receives no entry\n" }
+  })
+}
+
+test "an invalid sample is reported, and the others are translated" with scenarios {
+  with_tool(() => {
+    write_file("samples", "b0=2\nb0=1\n")
+    expect run_command("translate {pad} community --samples samples") == CommandResult {
+      exit_code: 2,
+      stdout: "{pad} receives Pad: an exact match\nb0=1 -> a=1\n",
+      stderr: "samples:1: `b0=2` isn't a reading: b0=0 or 1, h0=0 to 15, a0=-32768 to 32767\n",
+    }
+  })
+}
+
 test "files that can't be used" with scenarios {
   with_tool(() => {
     expect run_command("build missing") == refused("padlist: missing: no such file or folder\n")

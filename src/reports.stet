@@ -22,6 +22,11 @@ pub fn conflict_lines(catalog: Catalog) -> List<Text> {
   lines
 }
 
+pub fn verdict(device: Device, chosen: Match?) -> Text {
+  found = chosen else return "{device} receives no entry"
+  "{device} receives {found.entry.name}: {found.fit.description}"
+}
+
 fn describe_choice(catalog: Catalog, chosen: Match) -> List<Text> {
   var lines = List<Text>()
   for event in catalog.history(chosen.entry.device) {
@@ -45,12 +50,8 @@ fn why_passed_over(listed: Device, device: Device, chosen: Match?) -> Text {
 
 // Says what the device receives, and why it doesn't receive the other entries for its model.
 pub fn explanation(catalog: Catalog, device: Device, chosen: Match?) -> List<Text> {
-  var lines: List<Text> = if chosen is some(found) {
-    heading = "{device} receives {found.entry.name}: {found.fit.description}"
-    [heading] + describe_choice(catalog, found)
-  } else {
-    ["{device} receives no entry"]
-  }
+  var lines: List<Text> = [verdict(device, chosen)]
+  if chosen is some(found) { lines += describe_choice(catalog, found) }
 
   for entry in catalog.entries() {
     listed = entry.device
