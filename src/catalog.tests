@@ -40,3 +40,16 @@ test "entries for two checksums are kept apart, however they're written" {
   expect merged(["{pad},Plain", "{pad},Checked,crc:81b9", "+{checked},a:b0"])
     == ["{pad},Plain,", "{checked},Checked,a:b0,"]
 }
+
+// Changes one byte of a list that has every part of the format, or cuts the list there.
+test "whatever is made of a damaged list reads back the same" (position: u16, new_byte: u8?) {
+  var text = concat([
+    "{pad},Pad: é,a:b0,dpup:h0.1,+leftx:-a2~,crc:81b9,hint:!A:=1,\n# Fixes\n",
+    "{revised},Revised,a:b0\n+{revised},a:,b:b1,name:New\nxinput,XInput\n-xinput",
+  ])
+  at = Int(position) % text.size
+  if new_byte is some(byte) { text[at] = byte } else { text.truncate(at) }
+
+  (catalog, _) = merge([Source { name: "list", lines: text.split('\n').map(line => copy line) }])
+  for entry in catalog.entries() { expect Change.parse(entry.line()) == :put(entry) }
+}
