@@ -1,0 +1,34 @@
+#!/bin/sh
+# Runs each command on 50,000 entries, which is some 25 times the size of the community's list.
+set -eu
+
+awk 'BEGIN {
+  for (i = 0; i < 50000; i++) {
+    id = sprintf("03000000%04x00000100000010010000", i)
+    printf "%s,Pad %d,a:b0,b:b1,x:b2,y:b3,back:b6,guide:b8,start:b7,leftshoulder:b4,", id, i
+    printf "rightshoulder:b5,dpup:h0.1,dpright:h0.2,dpdown:h0.4,dpleft:h0.8,leftx:a0,lefty:a1,"
+    printf "rightx:a3,righty:a4~,lefttrigger:+a2,righttrigger:-a2,platform:Linux,\n"
+    if (i % 10 == 0) print "-" id > "fixes"
+    if (i % 10 == 1) print "+" id ",guide:b7" > "fixes"
+    print "b0=1 h0=9 a4=" (i - 25000) > "samples"
+  }
+}' > community
+
+"$PROGRAM" build community --swap a=b -o swapped
+"$PROGRAM" build swapped --swap a=b | cmp - community
+
+"$PROGRAM" build community fixes -o built 2> warnings
+test "$(wc -l < built)" -eq 45000
+
+code=0
+"$PROGRAM" check community fixes > conflicts || code=$?
+test "$code" -eq 1
+test "$(wc -l < conflicts)" -eq 5000
+cmp warnings conflicts
+
+last=03000000c34f00000100000099090000
+"$PROGRAM" explain $last community fixes > explained
+grep -q 'receives Pad 49999: a match that ignores the revision' explained
+
+"$PROGRAM" translate $last built < samples > translated
+test "$(tail -n 1 translated)" = 'b0=1 h0=9 a4=24999 -> a=1 dpup=1 dpleft=1 righty=-24999'
