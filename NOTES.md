@@ -4,7 +4,8 @@
 - **Which format?** SPEC.md names none, but it describes SDL's gamecontrollerdb.txt, so that's what is read and written.
 - **Which entry does a device get if only other revisions are listed?** The first of them in the list, so that building a list doesn't change the answer. The nearest revision, or the maker's own entry, would be fair answers too.
 - **What is the handheld's layout?** A sequence of swaps, which applies to every entry after the corrections.
-- **Should a conflict stop a build?** It's only a warning there, since community entries sometimes share an input on purpose. A separate command fails on one.
+- **Should a conflict stop a build?** It's only a warning there, since community entries sometimes share an input on purpose. `check` fails on one.
+- **Do conditions make two entries for one device distinct?** No. The pairs `hint`, `sdk>=` and `sdk<=` are passed on without being evaluated, so of two lines that differ only in them, the later replaces the earlier.
 
 ## Rules that must always hold
 1. An exact device match always beats a match that ignores the revision, and no device gets another model's entry.
@@ -14,3 +15,29 @@
 5. The written list means what its sources meant: read again, it gives every device the same entry.
 6. A line that can't be understood is never dropped silently, and a failed build leaves the last list as it was.
 7. A translated reading stays in its control's range, and a centered stick stays centered.
+
+## Other rules
+Matching
+- The revision is an identifier's bytes 12 and 13, if it has the usual form of bus, vendor and product. An identifier that's made from a name has none, and nor do the older forms and `xinput`.
+- Bytes 2 and 3 are a checksum of the device's name. An entry that has one is only for devices with the same, and an entry that has none is for any. The right revision counts for more than the right checksum.
+- A `crc:` pair is the same checksum, and is written as part of the identifier.
+
+Lists
+- A written list has no comments, blanks, empty pairs or repeated bindings. Entries are in the order in which their devices were first listed, and bindings in the order given, with an amendment's last.
+- A control may have several bindings. An amendment that names it replaces them all.
+- An amendment to half of a stick's axis keeps a binding of the other half, and replaces a binding of the whole axis.
+- Amending or removing an entry that isn't there is an invalid line. A correction never falls back to another revision.
+- An unknown control is an invalid line, and so is a control character or, outside a comment, text that isn't UTF-8. The pairs `type` and `face` are passed on as they are.
+- Platforms are compared without case. Lines for other platforms aren't parsed, and are counted on standard error. A `--platform` that no line names is refused, unless no line names any.
+- Each written entry has the run's platform, if there is one.
+- `--out` can't be one of the inputs.
+
+Layouts and conflicts
+- A stick's axis can be swapped only with another, and a button or a trigger with any other button or trigger. An invalid layout always stops the run.
+- Two bindings compete if they use one button, a common direction of one hat, or overlapping parts of one axis, even for the same control. Inverting makes no difference.
+
+Translating
+- An input that a sample leaves out moves nothing. That differs from reading 0, which is halfway for a trigger on a whole axis.
+- An axis or a half presses a button from halfway through its range. A reading of 0 is in both halves, and a half moves nothing when the reading is in the other one.
+- Of a control's bindings, the first that isn't at rest gives its value.
+- An invalid sample is reported, the others are still translated, and the exit code is 2.
