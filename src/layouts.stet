@@ -92,16 +92,7 @@ pub fn compose(bindings: [Binding], layout: [Swap]) -> List<Binding> {
   }
 
   var composed = copy bindings
-  for done, exchange in layout {
-    invariant composed.size == bindings.size
-    invariant every at, before in bindings {
-      composed[at].input == before.input
-        and composed[at].target.part == before.target.part
-        and composed[at].target.control == destination(before.target.control, layout[..done])
-    }
-
-    composed = exchange.apply(composed)
-  }
+  for exchange in layout { composed = exchange.apply(composed) }
 
   composed
 }

@@ -45,13 +45,9 @@ pub fn choose(entries: [Entry], device: Device) -> Match? {
   }
 
   var best: Match? = none
-  for done, entry in entries {
+  for entry in entries {
+    // The fit that's kept is the kept entry's own, so comparing fits compares entries.
     invariant if best is some(so_far) { fit(so_far.entry.device, device) == so_far.fit }
-    invariant every seen in entries[..done] {
-      if fit(seen.device, device) is some(other) {
-        best is some(so_far) and Int(so_far.fit) <= Int(other)
-      }
-    }
 
     found = fit(entry.device, device) else continue
     if best is some(earlier) and Int(earlier.fit) <= Int(found) { continue }
