@@ -27,7 +27,9 @@ Lists
 - A control may have several bindings. An amendment that names it replaces them all.
 - An amendment to half of a stick's axis keeps a binding of the other half, and replaces a binding of the whole axis.
 - Amending or removing an entry that isn't there is an invalid line. A correction never falls back to another revision.
-- An unknown control is an invalid line, and so is a control character or, outside a comment, text that isn't UTF-8. The pairs `type` and `face` are passed on as they are.
+- An unknown control is an invalid line, and so is text that isn't UTF-8, outside a comment. The pairs `type` and `face` are passed on as they are.
+- A control character (U+0000 to U+001F, or U+007F to U+009F) makes any line invalid, and is refused in `--platform`. A tab in a line counts as a blank.
+- A built list keeps the tabs and direction marks inside a name. Reports and messages show them as U+FFFD.
 - Platforms are compared without case. Lines for other platforms aren't parsed, and are counted on standard error. A `--platform` that no line names is refused, unless no line names any.
 - Each written entry has the run's platform, if there is one.
 - `--out` can't be one of the inputs.

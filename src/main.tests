@@ -107,11 +107,27 @@ test "conflicts fail a check, and are warnings in a build" with scenarios {
   })
 }
 
+test "a control character never reaches a built list" with scenarios {
+  control = each("\u{1b}", "\u{7f}", "\u{9b}")
+  with_tool(() => {
+    write_file("sly", "{pad},Pad{control}2J,a:b0\n{stick},Stick,hint:{control}\n")
+    expect run_command("build sly --skip-invalid") == CommandResult {
+      stderr: "sly:1: the line has a control character\nsly:2: the line has a control character\n",
+    }
+
+    expect run_command("build fixes -p Linux{control}")
+      == refused("padlist: --platform: has to be one name, such as Linux (see --help)\n")
+  })
+}
+
 test "a name can't control the terminal through a report" with scenarios {
   with_tool(() => {
-    write_file("sly", "{pad},Pad\u{9b}2J,a:b0,b:b0\n")
+    write_file("sly", "{pad},Pad\u{202e}2J,a:b0,b:b0\n")
     expect run_command("check sly").stdout
       == "sly:1: Pad\u{fffd}2J: a:b0 and b:b0 compete for one input\n"
+
+    write_file("sly", "{pad},Pad,\u{202e}q:b0\n")
+    expect run_command("check sly --skip-invalid").stderr == "sly:1: `\u{fffd}q` isn't a control\n"
   })
 }
 

@@ -2,9 +2,16 @@
 // one of them. A line that names no platform is for all.
 import ./sources { Source }
 
-pub type Platform = Text
-  where not it.is_empty() and it == it.trim() and it.bytes.all(byte => byte >= ' ' and byte != ','),
-    "has to be one name, such as Linux"
+pub type Platform = Text where is_one_name(it), "has to be one name, such as Linux"
+
+// The name is written into each entry, which has to be readable again.
+fn is_one_name(text: Str) -> Bool {
+  not text.is_empty()
+    and text == text.trim()
+    and not text.has(',')
+    and not text.has('\t')
+    and not sources.has_control_character(text)
+}
 
 // This doesn't parse the rest of the line, since a mistake for another platform doesn't matter.
 fn named_in(line: Str) -> List<Text> {

@@ -17,12 +17,20 @@ pub Problem is Shown {
   fn text(self) -> Text { "{@place}: {@reason}" }
 }
 
+// A tab counts as a blank. In UTF-8, the controls from U+0080 to U+009F start with the byte 0xc2.
+pub fn has_control_character(text: [u8]) -> Bool {
+  for at, byte in text {
+    if (byte < ' ' and byte != '\t') or byte == 0x7f { return true }
+    if byte == 0xc2 and text.get(at + 1) is some(0x80..=0x9f) { return true }
+  }
+
+  false
+}
+
 // Returns none for a blank line or a comment.
 fn content(line: [u8]) -> Str? {
   // This covers comments too, since a file whose lines end in a bare CR would be one long comment.
-  if line.any(byte => byte < ' ' and byte != '\t') {
-    fail Invalid { reason: "the line has a control character" }
-  }
+  if has_control_character(line) { fail Invalid { reason: "the line has a control character" } }
 
   trimmed = line.trim()
   if trimmed.is_empty() or trimmed.starts_with("#") { return none }
