@@ -6,6 +6,7 @@
 - **What is the handheld's layout?** A sequence of swaps, which applies to every entry after the corrections.
 - **Should a conflict stop a build?** It's only a warning there, since community entries sometimes share an input on purpose. `check` fails on one.
 - **Do conditions make two entries for one device distinct?** No. The pairs `hint`, `sdk>=` and `sdk<=` are passed on without being evaluated, so of two lines that differ only in them, the later replaces the earlier.
+- **Should a reading of 0 center every stick?** Not here. A binding stretches its input's range over its control's, so `leftx:+a0` is for an axis that runs from 0 to 32767, and gives -32768 at 0. Likewise `+leftx:a0` is halfway at 0, and `+leftx:+a0~` at its end. `check` doesn't warn of these.
 
 ## Rules that must always hold
 1. An exact device match always beats a match that ignores the revision, and no device gets another model's entry.
@@ -14,7 +15,7 @@
 4. The maker's correction wins over the community's line, and changes nothing that it doesn't name.
 5. The written list means what its sources meant: read again, it gives every device the same entry.
 6. A line that can't be understood is never dropped silently, and a failed build leaves the last list as it was.
-7. A translated reading stays in its control's range, and a centered stick stays centered.
+7. A translated reading stays in its control's range, and a centered stick stays centered. That covers a whole stick on a whole axis, inverted or not (`leftx:a0~`), half of a stick on either half of an axis that isn't inverted (`+leftx:-a0`), a stick or a half on a button or a hat, and any mix of those. Every other binding of an axis moves the stick when it reads 0.
 
 ## Other rules
 Matching

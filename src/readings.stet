@@ -67,8 +67,34 @@ spec fn is_in_range(control: Control, value: Int) -> Bool {
   }
 }
 
+// An axis at 0, a button that's up, or a hat that points nowhere.
+spec fn is_centered(reading: Reading) -> Bool {
+  reading is :axis(_, 0) | :button(_, false) | :hat(_, 0)
+}
+
+// A whole axis and a whole stick have 0 in the middle. A half, a trigger and a button start at it,
+// and an inverted half ends at it. So this says whether both sides have their 0 in the same place.
+spec fn keeps_center(binding: Binding) -> Bool {
+  is_whole_stick = binding.target.control.kind == :stick and binding.target.part == :whole
+  match binding.input {
+    :button(_) | :hat(_, _) => true
+    :axis(_, :whole, _) => is_whole_stick
+    :axis(_, _, is_inverted) => not is_whole_stick and not is_inverted
+  }
+}
+
 pub fn value(binding: Binding, reading: Reading) -> Level {
   claim is_in_range(binding.target.control, result)
+
+  // Half of a stick never moves into the other half.
+  claim if binding.target.part == :positive { result >= 0 }
+  claim if binding.target.part == :negative { result <= 0 }
+
+  // These are all the bindings that leave their control at rest when the input is centered.
+  claim if keeps_center(binding) and is_centered(reading) { result == 0 }
+  claim if binding.input is :axis(i, _, _) and reading == :axis(i, 0) and result == 0 {
+    keeps_center(binding)
+  }
 
   // A whole axis reaches a whole stick unchanged, or mirrored about the center.
   claim if binding.input is :axis(i, :whole, is_inverted)
@@ -83,9 +109,27 @@ pub fn value(binding: Binding, reading: Reading) -> Level {
   scaled(binding.target, moved)
 }
 
+spec fn is_of(reading: Reading, input: Input) -> Bool {
+  match (reading, input) {
+    (:button(i, _), :button(j)) | (:hat(i, _), :hat(j, _)) | (:axis(i, _), :axis(j, _, _)) => i == j
+    else => false
+  }
+}
+
 // Of a control's bindings, the first that isn't at rest gives its value.
 pub fn control_value(control: Control, bindings: [Binding], sample: [Reading]) -> Level {
   claim is_in_range(control, result)
+
+  // A centered stick stays centered, whatever the inputs that it isn't bound to are doing.
+  claim if every binding in bindings {
+    if binding.target.control == control {
+      keeps_center(binding)
+        and every reading in sample { is_centered(reading) or not is_of(reading, binding.input) }
+    }
+  } {
+    result == 0
+  }
+
   claim if result == 0 {
     every binding in bindings {
       if binding.target.control == control {
@@ -108,6 +152,24 @@ pub fn control_value(control: Control, bindings: [Binding], sample: [Reading]) -
   }
 
   0
+}
+
+// A stick that's bound half by half to one axis follows it just as if it were bound whole.
+pub proof fn halves_make_a_whole(stick: Control, index: u64, level: Level) {
+  require stick.kind == :stick
+
+  spec positive = Binding {
+    target: Target { control: stick, part: :positive },
+    input: :axis(index, :positive, false),
+  }
+
+  spec negative = Binding {
+    target: Target { control: stick, part: :negative },
+    input: :axis(index, :negative, false),
+  }
+
+  claim control_value(stick, [positive, negative], [:axis(index, level)]) == level
+  claim control_value(stick, [negative, positive], [:axis(index, level)]) == level
 }
 
 // Whether a reading is one press or one push: a button, one direction of a hat, or an axis that's

@@ -26,6 +26,22 @@ test "an axis at each end, halfway and at its center" {
   expect levels.map(level => Int(value(binding(pair), :axis(0, level)))) == expected
 }
 
+test "what each way of binding an axis to a stick gives when the axis reads 0" {
+  (target, expected) = each(
+    ("leftx", [0, 0, -32768, -32768, 32767, 32767]),
+    ("+leftx", [16383, 16383, 0, 0, 32767, 32767]),
+    ("-leftx", [-16384, -16384, 0, 0, -32768, -32768]),
+  )
+  inputs = ["a0", "a0~", "+a0", "-a0", "+a0~", "-a0~"]
+  expect inputs.map(input => Int(value(binding("{target}:{input}"), :axis(0, 0)))) == expected
+}
+
+test "a stick whose halves are crossed is mirrored, and stays centered" {
+  crossed = [binding("+leftx:-a0"), binding("-leftx:+a0")]
+  (level, expected) = each((-32768, 32767), (-100, 99), (0, 0), (100, -100), (32767, -32768))
+  expect control_value(:leftx, crossed, [:axis(1, 9000), :axis(0, level)]) == expected
+}
+
 test "a half axis presses a button from halfway" {
   expect value(binding("dpup:-a0"), :axis(0, -16383)) == 0
   expect value(binding("dpdown:+a0"), :axis(0, 16383)) == 0
