@@ -12,6 +12,13 @@ pub table Fit                | description: Str {
 
 // An entry that gives a checksum is only for devices that have it.
 pub fn fit(listed: Device, device: Device) -> Fit? {
+  claim (result is not none) == suits(listed, device)
+  claim if result is some(found) { Int(found) == distance(listed, device) } by {
+    if listed.model == device.model and distance(listed, device) == 0 {
+      devices.split_loses_nothing(listed, device)
+    }
+  }
+
   if listed == device { return :exact }
   if listed.model != device.model { return none }
   if listed.checksum != 0 and listed.checksum != device.checksum { return none }
@@ -21,8 +28,29 @@ pub fn fit(listed: Device, device: Device) -> Fit? {
 
 pub data Match { entry: Entry, fit: Fit }
 
-spec fn suits(listed: Device, device: Device) -> Bool {
+pub spec fn suits(listed: Device, device: Device) -> Bool {
   listed.model == device.model and (listed.checksum == 0 or listed.checksum == device.checksum)
+}
+
+// The wrong revision counts for more than a missing checksum.
+spec fn distance(listed: Device, device: Device) -> Int {
+  (if listed.revision == device.revision { 0 } else { 2 })
+    + (if listed.checksum == device.checksum { 0 } else { 1 })
+}
+
+spec fn is_first_closest(chosen: Entry, entries: [Entry], device: Device) -> Bool {
+  least = distance(chosen.device, device)
+  any at in 0..entries.size {
+    identical(entries[at], chosen) and every i, other in entries {
+      if suits(other.device, device) {
+        if i < at {
+          least < distance(other.device, device)
+        } else {
+          least <= distance(other.device, device)
+        }
+      }
+    }
+  }
 }
 
 // Of the entries that fit equally well, the first wins.
@@ -42,6 +70,12 @@ pub fn choose(entries: [Entry], device: Device) -> Match? {
     if suits(entry.device, device) and entry.device.revision == device.revision {
       result is some(chosen) and chosen.entry.device.revision == device.revision
     }
+  }
+
+  // It's the first of the closest entries, and the fit that's reported is its own.
+  claim if result is some(chosen) {
+    fit(chosen.entry.device, device) == chosen.fit
+      and is_first_closest(chosen.entry, entries, device)
   }
 
   var best: Match? = none
