@@ -26,8 +26,15 @@ fn is_key(key: Str) -> Bool {
 
 // Reads the pairs of any kind of line, as an amendment to the device's entry.
 fn parse_pairs(id: Str, fields: [Str]) -> Amendment {
+  // Otherwise a new binding would come after the old one, and lose to it.
+  claim if succeeds {
+    every binding in result.bindings { result.targets.has(binding.target) }
+  }
+
   var targets = Set<Target>(), bindings = Set<Binding>(), others = Map<Text, Text>()
   for field in fields {
+    invariant every binding in bindings { targets.has(binding.target) }
+
     if field.is_empty() { continue }
     (before, some(after)) = field.cut(':')
       else fail Invalid { reason: "`{field}` isn't a pair such as a:b0" }

@@ -33,8 +33,17 @@ fn Amendment.replaces(self, binding: Binding) -> Bool {
   @targets.any(target => target.overlaps(binding.target))
 }
 
+// Naming a control names all of it, but naming half of a stick leaves out the other half.
+spec fn is_named(old_target: Target, amendment: Amendment) -> Bool {
+  amendment.targets.any(target => {
+    target.control == old_target.control
+      and (target.part, old_target.part) is not (:positive, :negative) | (:negative, :positive)
+  })
+}
+
 pub fn Entry.amended(self, amendment: Amendment) -> Entry {
   claim result.device == @device
+  claim result.name == (amendment.name else @name)
   claim every binding in amendment.bindings { result.bindings.has(binding) }
 
   // A control that the amendment doesn't name keeps its bindings.
@@ -50,9 +59,32 @@ pub fn Entry.amended(self, amendment: Amendment) -> Entry {
       or (@bindings.has(binding) and not amendment.targets.has(binding.target))
   }
 
+  // Exactly what isn't named is kept, in its order. That includes the other half of a stick.
+  claim result.bindings
+    == @bindings.filter(binding => not is_named(binding.target, amendment)) + amendment.bindings
+
+  // A pair that's passed on has the amendment's value, or else its old one, and is never empty.
+  claim every key: Text {
+    value = amendment.extras.get(key) else @extras.get(key)
+    result.extras.get(key) == if value == "" { none } else { value }
+  }
+
   var extras = @extras
-  for key, value in amendment.extras { extras[key] = value }
+  for key, value in amendment.extras {
+    invariant every other: Text {
+      given = if _rest.has(other) { none } else { amendment.extras.get(other) }
+      extras.get(other) == (given else @extras.get(other))
+    }
+
+    extras[key] = value
+  }
+
+  spec layered = extras
   extras.retain((_, value) => not value.is_empty())
+  prove every key: Text {
+    extras.get(key) == if layered.get(key) == "" { none } else { layered.get(key) }
+  }
+
   Entry {
     device: @device,
     name: amendment.name else @name,
