@@ -3,6 +3,7 @@ import ./changes { Change }
 import ./devices { Device }
 import ./entries { Entry }
 import ./layouts { Swap }
+import ./matching { Match, suits }
 import ./platforms
 import ./sources { Invalid, Place, Problem, Source }
 
@@ -19,8 +20,12 @@ pub type Catalog {
   // In the order in which the devices were first listed.
   slots: Map<Device, Slot> = Map(),
 }
+  claim every device, slot in @slots {
+    if slot.entry is some(entry) { entry.device == device }
+  }
 
-fn Catalog.entry(self, device: Device) -> Entry? { try @slots.get(device)?.entry }
+// The device's own entry, before the layout.
+pub fn Catalog.entry(self, device: Device) -> Entry? { try @slots.get(device)?.entry }
 
 // A correction to an entry that isn't there fails, since its identifier is probably mistyped.
 fn Catalog.apply(edit self, change: Change, place: Place) {
@@ -55,11 +60,52 @@ fn Catalog.apply(edit self, change: Change, place: Place) {
   slot.history.push(Event { action, place })
 }
 
+// Whether `listed` is its device's merged entry, with the layout applied and nothing else changed.
+pub spec fn Catalog.lists(self, listed: Entry) -> Bool {
+  @entry(listed.device) is some(entry)
+    and listed.name == entry.name
+    and identical(listed.extras, entry.extras)
+    and layouts.is_composed(listed.bindings, entry.bindings, @layout)
+}
+
 pub fn Catalog.entries(self) -> List<Entry> {
+  claim every listed in result { @lists(listed) }
+
+  // Each device that has an entry is listed, and only once.
+  claim every device: Device {
+    if @entry(device) is not none {
+      any listed in result { listed.device == device }
+    }
+  }
+
+  claim every j in 0..result.size {
+    every i in 0..j { result[i].device != result[j].device }
+  }
+
   @slots.filter_map((_, slot) => {
     entry = try slot.entry
     Entry { ..entry, bindings: layouts.compose(entry.bindings, @layout) }
   })
+}
+
+// The entry that a device receives.
+pub fn Catalog.choose(self, device: Device) -> Match? {
+  claim if result is some(chosen) { @lists(chosen.entry) and suits(chosen.entry.device, device) }
+
+  // A device that has an entry of its own receives it.
+  claim if @entry(device) is not none {
+    result is some(chosen) and chosen.entry.device == device and chosen.fit == :exact
+  }
+
+  // It receives something if any entry suits it, and its own revision if that one does.
+  claim every listed: Device {
+    if @entry(listed) is not none and suits(listed, device) {
+      result is some(chosen)
+        and (listed.revision != device.revision or chosen.entry.device.revision == device.revision)
+    }
+  }
+
+  matching.choose(@entries(), device)
 }
 
 // The devices whose entries were removed for good.

@@ -82,14 +82,17 @@ spec fn destination(control: Control, layout: [Swap]) -> Control {
   }
 }
 
+pub spec fn is_composed(composed: [Binding], bindings: [Binding], layout: [Swap]) -> Bool {
+  composed.size == bindings.size and every at, before in bindings {
+    composed[at].input == before.input
+      and composed[at].target.part == before.target.part
+      and composed[at].target.control == destination(before.target.control, layout)
+  }
+}
+
 // Each swap acts on what the ones before it left.
 pub fn compose(bindings: [Binding], layout: [Swap]) -> List<Binding> {
-  claim result.size == bindings.size
-  claim every at, before in bindings {
-    result[at].input == before.input
-      and result[at].target.part == before.target.part
-      and result[at].target.control == destination(before.target.control, layout)
-  }
+  claim is_composed(result, bindings, layout)
 
   var composed = copy bindings
   for exchange in layout { composed = exchange.apply(composed) }
@@ -100,4 +103,13 @@ pub fn compose(bindings: [Binding], layout: [Swap]) -> List<Binding> {
 pub proof fn swapping_twice_restores(bindings: [Binding], exchange: Swap) {
   claim exchange.apply(exchange.apply(bindings)) == bindings
   claim compose(bindings, [exchange, exchange]) == bindings
+}
+
+// That holds in the middle of a layout too, and whichever way round the second swap is written.
+pub proof fn a_repeated_swap_cancels(before: [Swap], exchange: Swap, again: Swap, after: [Swap]) {
+  require again == exchange or (again.first == exchange.second and again.second == exchange.first)
+
+  claim every control: Control {
+    destination(control, before + [exchange, again] + after) == destination(control, before + after)
+  }
 }

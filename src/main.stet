@@ -5,7 +5,6 @@ import printf
 import ./catalog { Catalog, merge }
 import ./devices { Device }
 import ./layouts { Swap }
-import ./matching
 import ./platforms { Platform, Tally }
 import ./reports
 import ./samples
@@ -137,13 +136,13 @@ fn check(catalog: Catalog) -> u8 {
 }
 
 fn explain(catalog: Catalog, device: Device) -> u8 {
-  chosen = matching.choose(catalog.entries(), device)
+  chosen = catalog.choose(device)
   print_report(reports.explanation(catalog, device, chosen))
   if chosen is none { 1 } else { 0 }
 }
 
 fn translate(catalog: Catalog, device: Device, samples_path: Path?) -> u8 {
-  chosen = matching.choose(catalog.entries(), device)
+  chosen = catalog.choose(device)
   print_report([reports.verdict(device, chosen)])
   found = chosen else return 1
 
