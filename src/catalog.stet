@@ -3,6 +3,9 @@ import ./changes { Change }
 import ./devices { Device }
 import ./entries { Entry }
 import ./layouts { Swap }
+import ./layering {
+  after_change, after_lines, after_lists, change_in, is_invalid, is_reported, is_unreadable,
+}
 import ./matching { Match, suits }
 import ./platforms
 import ./sources { Invalid, Place, Problem, Source }
@@ -32,14 +35,15 @@ fn Catalog.apply(edit self, change: Change, place: Place) {
   spec before = (old self).entry(change.device())
   claim fails == (change is not :put(_) and before is none)
   claim if fails { identical(self, old self) }
-  claim if change is :put(entry) { @entry(entry.device) == entry }
+  claim @platform == old @platform and @layout == old @layout
+  claim if change is :put(entry) { identical(@entry(entry.device), entry) }
   claim if change is :remove(device) { @entry(device) is none }
   claim if change is :amend(amendment) and before is some(entry) {
-    @entry(amendment.device) == entry.amended(amendment)
+    identical(@entry(amendment.device), entry.amended(amendment))
   }
 
   claim every other: Device {
-    other == change.device() or @entry(other) == (old self).entry(other)
+    other == change.device() or identical(@entry(other), (old self).entry(other))
   }
 
   device = change.device()
@@ -115,17 +119,61 @@ pub fn Catalog.removed(self) -> List<Device> {
 
 pub fn Catalog.history(self, device: Device) -> List<Event> { @slots.get(device)?.history else [] }
 
+fn Catalog.add_line(edit self, line: [u8], place: Place) {
+  spec change = change_in(line, old @platform)
+  claim @platform == old @platform and @layout == old @layout
+  claim fails
+    == (is_unreadable(line, old @platform)
+      or (change is some(asked)
+        and asked is not :put(_)
+        and (old self).entry(asked.device()) is none))
+  claim every device: Device {
+    identical(@entry(device), after_change((old self).entry(device), change, device))
+  }
+
+  text = sources.content(line) else return
+  if platforms.is_for(text, @platform) { @apply(Change.parse(text), place) }
+}
+
 // A line that has a problem changes nothing.
 pub fn merge(
   lists: [Source],
   platform: Text? = none,
   layout: [Swap] = [],
 ) -> (Catalog, List<Problem>) {
+  claim result.0.platform == platform and result.0.layout == layout
+  claim every device: Device {
+    identical(result.0.entry(device), after_lists(lists, platform, device))
+  }
+
+  // Every invalid line is reported with its place, and there's no problem without one.
+  claim every n, list in lists {
+    every index in 0..list.lines.size {
+      if is_invalid(lists[..n], list.lines, index, platform) { is_reported(list, index, result.1) }
+    }
+  }
+
+  claim result.1.is_empty() or any n, list in lists {
+    any index in 0..list.lines.size { is_invalid(lists[..n], list.lines, index, platform) }
+  }
+
   var catalog = Catalog { platform, layout }, problems = List<Problem>()
-  for list in lists {
-    problems += list.each_line((line, place) => {
-      if platforms.is_for(line, platform) { catalog.apply(Change.parse(line), place) }
-    })
+  for n, list in lists {
+    invariant every device: Device {
+      identical(catalog.entry(device), after_lists(lists[..n], platform, device))
+    }
+
+    for index, line in list.lines {
+      invariant every device: Device {
+        identical(
+          catalog.entry(device),
+          after_lines(lists[..n], list.lines[..index], platform, device),
+        )
+      }
+
+      place = list.place(index)
+      catalog.add_line(line, place) catch e { problems.push(Problem { place, reason: e.reason }) }
+    }
   }
 
   (catalog, problems)

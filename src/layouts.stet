@@ -34,7 +34,7 @@ pub Swap is FromText {
 // Each line of a layout file is like `swap a b`.
 pub fn parse(source: Source) -> (List<Swap>, List<Problem>) {
   var swaps = List<Swap>()
-  problems = source.each_line((line, _) => {
+  problems = source.each_line(line => {
     if line.words().list() is ["swap", first, second] and parse_swap(first, second) is some(found) {
       swaps.push(found)
     } else {

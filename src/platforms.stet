@@ -41,7 +41,7 @@ fn tally(lists: [Source]) -> List<Tally> {
   var tallies = Map<Text, Tally>()
   for list in lists {
     // The merge reports the problems.
-    _ = list.each_line((line, _) => {
+    _ = list.each_line(line => {
       for name in named_in(line) {
         edit found = tallies.get_or_insert(name.lower_ascii(), Tally { name, lines: 0 })
         found.lines += 1

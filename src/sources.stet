@@ -8,6 +8,8 @@ pub Place is Shown {
   fn text(self) -> Text { "{@file}:{@line_number}" }
 }
 
+pub fn Source.place(self, index: Int) -> Place { Place { file: @name, line_number: index + 1 } }
+
 // Why a line can't be used.
 pub data Invalid { reason: Text }
 
@@ -28,7 +30,7 @@ pub fn has_control_character(text: [u8]) -> Bool {
 }
 
 // Returns none for a blank line or a comment.
-fn content(line: [u8]) -> Str? {
+pub fn content(line: [u8]) -> Str? {
   // This covers comments too, since a file whose lines end in a bare CR would be one long comment.
   if has_control_character(line) { fail Invalid { reason: "the line has a control character" } }
 
@@ -38,14 +40,13 @@ fn content(line: [u8]) -> Str? {
 }
 
 // Calls `handle` for each line that says something, and returns a problem for each that's invalid.
-pub fn Source.each_line(self, handle: fn(Str, Place) fails Invalid) -> List<Problem> {
+pub fn Source.each_line(self, handle: fn(Str) fails Invalid) -> List<Problem> {
   var problems = List<Problem>()
   for index, line in @lines {
-    place = Place { file: @name, line_number: index + 1 }
     {
-      if content(line) is some(text) { handle(text, place) }
+      if content(line) is some(text) { handle(text) }
     } catch e {
-      problems.push(Problem { place, reason: e.reason })
+      problems.push(Problem { place: @place(index), reason: e.reason })
     }
   }
 

@@ -1,9 +1,9 @@
 // Returns the lines that are handled, and then the problems.
 fn read_all(lines: [List<u8>]) -> List<Text> {
   var handled = List<Text>()
-  problems = Source { name: "list", lines }.each_line((line, place) => {
+  problems = Source { name: "list", lines }.each_line(line => {
     if line == "bad" { fail Invalid { reason: "it's bad" } }
-    handled.push("{place}: {line}")
+    handled.push(line)
   })
 
   handled + problems.map(problem => "{problem}")
@@ -11,7 +11,7 @@ fn read_all(lines: [List<u8>]) -> List<Text> {
 
 test "each line is handled, reported or only a comment" {
   lines = [" first\t", "", "bad", "\t# note", "last"].map(line => copy line.bytes)
-  expect read_all(lines) == ["list:1: first", "list:5: last", "list:3: it's bad"]
+  expect read_all(lines) == ["first", "last", "list:3: it's bad"]
 }
 
 test "every control character but a tab is refused, wherever it is, and nothing else is" {
