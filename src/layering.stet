@@ -63,3 +63,75 @@ pub spec fn is_reported(list: Source, index: Int, problems: [Problem]) -> Bool {
     problem.place.file == list.name and problem.place.line_number == index + 1
   }
 }
+
+spec fn leaves_alone(lines: [List<u8>], platform: Text?, device: Device) -> Bool {
+  every line in lines {
+    if change_in(line, platform) is some(change) { change.device() != device }
+  }
+}
+
+// The last line that names a device has its way, whatever came before and whatever follows.
+pub proof fn the_last_line_wins(
+  lists: [Source],
+  n: Int,
+  index: Int,
+  platform: Text?,
+  change: Change,
+) {
+  require 0 <= n < lists.size, 0 <= index < lists[n].lines.size
+  require identical(change_in(lists[n].lines[index], platform), change)
+  require leaves_alone(lists[n].lines[index + 1..], platform, change.device())
+  require every later in lists[n + 1..] { leaves_alone(later.lines, platform, change.device()) }
+
+  spec before = after_lines(lists[..n], lists[n].lines[..index], platform, change.device())
+  spec merged = after_lists(lists, platform, change.device())
+  claim if change is :put(entry) { identical(merged, entry) }
+  claim if change is :remove(_) { merged is none }
+  claim if change is :amend(amendment) and before is some(entry) {
+    identical(merged, entry.amended(amendment))
+  }
+
+  other_lists_change_nothing(lists, n + 1, platform, change.device())
+  other_lines_change_nothing(lists[..n], lists[n].lines, index + 1, platform, change.device())
+}
+
+// A device that the corrections don't name keeps what the first lists gave it.
+pub proof fn other_lists_change_nothing(
+  lists: [Source],
+  count: Int,
+  platform: Text?,
+  device: Device,
+) {
+  require 0 <= count <= lists.size
+  require every later in lists[count..] { leaves_alone(later.lines, platform, device) }
+
+  claim identical(
+    after_lists(lists, platform, device),
+    after_lists(lists[..count], platform, device),
+  )
+
+  if count < lists.size {
+    earlier = lists[..lists.size - 1]
+    other_lists_change_nothing(earlier, count, platform, device)
+    other_lines_change_nothing(earlier, lists[lists.size - 1].lines, 0, platform, device)
+  }
+}
+
+proof fn other_lines_change_nothing(
+  earlier: [Source],
+  lines: [List<u8>],
+  count: Int,
+  platform: Text?,
+  device: Device,
+) {
+  require 0 <= count <= lines.size, leaves_alone(lines[count..], platform, device)
+
+  claim identical(
+    after_lines(earlier, lines, platform, device),
+    after_lines(earlier, lines[..count], platform, device),
+  )
+
+  if count < lines.size {
+    other_lines_change_nothing(earlier, lines[..lines.size - 1], count, platform, device)
+  }
+}
