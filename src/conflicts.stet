@@ -27,7 +27,14 @@ spec fn are_opposite_halves(a: Input, b: Input) -> Bool {
     or (a is :axis(_, :negative, _) and b is :axis(_, :positive, _))
 }
 
+pub spec fn are_apart(bindings: [Binding]) -> Bool {
+  every a in bindings {
+    every b in bindings { a == b or not compete(a.input, b.input) }
+  }
+}
+
 pub fn find(bindings: [Binding]) -> List<Conflict> {
+  claim result.is_empty() == are_apart(bindings)
   claim every found in result {
     not are_opposite_halves(found.first.input, found.second.input)
   }

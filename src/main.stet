@@ -3,6 +3,7 @@ import cli
 import io
 import printf
 import ./catalog { Catalog, merge }
+import ./conflicts
 import ./devices { Device }
 import ./layouts { Swap }
 import ./platforms { Platform, Tally }
@@ -130,6 +131,14 @@ fn build(options: Options, lists: Lists, out: Path?) -> u8 {
 }
 
 fn check(catalog: Catalog) -> u8 {
+  claim if succeeds {
+    (result == 0) == every entry in catalog.entries() { conflicts.are_apart(entry.bindings) }
+  }
+
+  claim if succeeds {
+    any print_report(lines) returned _ { lines == reports.conflict_lines(catalog) }
+  }
+
   lines = reports.conflict_lines(catalog)
   print_report(lines)
   if lines.is_empty() { 0 } else { 1 }

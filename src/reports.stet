@@ -1,7 +1,8 @@
 // What the commands say about a catalog.
 import ./catalog { Catalog }
-import ./conflicts
+import ./conflicts { Conflict }
 import ./devices { Device }
+import ./entries { Entry }
 import ./matching { Match }
 import ./sources { Place }
 
@@ -10,12 +11,34 @@ fn last_change(catalog: Catalog, device: Device) -> Place {
   event.place
 }
 
-// Each line starts with the last place that changed the entry.
+// The line starts with the last place that changed the entry.
+fn conflict_line(catalog: Catalog, entry: Entry, conflict: Conflict) -> Text {
+  "{last_change(catalog, entry.device)}: {entry.name}: {conflict}"
+}
+
 pub fn conflict_lines(catalog: Catalog) -> List<Text> {
+  // There's a line for each conflict of each entry, and no other.
+  claim every entry in catalog.entries() {
+    every conflict in conflicts.find(entry.bindings) {
+      result.has(conflict_line(catalog, entry, conflict))
+    }
+  }
+
+  claim every line in result {
+    any entry in catalog.entries() {
+      any conflict in conflicts.find(entry.bindings) {
+        line == conflict_line(catalog, entry, conflict)
+      }
+    }
+  }
+
+  claim result.is_empty()
+    == every entry in catalog.entries() { conflicts.are_apart(entry.bindings) }
+
   var lines = List<Text>()
   for entry in catalog.entries() {
     for conflict in conflicts.find(entry.bindings) {
-      lines.push("{last_change(catalog, entry.device)}: {entry.name}: {conflict}")
+      lines.push(conflict_line(catalog, entry, conflict))
     }
   }
 
