@@ -9,7 +9,7 @@ import ./layouts { Swap }
 import ./platforms { Platform, Tally }
 import ./reports
 import ./samples
-import ./sources { Source }
+import ./sources { Problem, Source }
 
 // Merges lists of gamepad mappings. A later line wins over an earlier one.
 data Options {
@@ -43,10 +43,20 @@ Options is cli.Cli {
 Build is cli.Cli { out as "-o --out FILE" }
 Translate is cli.Cli { samples as "--samples FILE" }
 
+// A file is only changed by the call that saves all or nothing, and only once the lists are loaded.
+claim never uses files except [files.read, io.save_or_print]
+claim before io.save_or_print(out, _) { out is none or load returned _ }
+
 type Failure = bad_input(Text) | write_failed(Text)
 
 // Messages quote other people's files, which mustn't be able to control the terminal.
 fn warn(message: Str) { io.print_error(printf.replace_control_chars(message)) }
+
+fn warn_of(problems: [Problem]) {
+  claim warn.calls.size == problems.size
+
+  for problem in problems { warn("{problem}") }
+}
 
 // Reads standard input if there's no path.
 fn read_source(path: Path?) -> Source {
@@ -76,16 +86,25 @@ fn select_platform(lists: [Source], wanted: Platform?) -> Text? {
 fn read_layout(file: cli.File?) -> List<Swap> {
   named = file else return []
   (swaps, problems) = layouts.parse(read_source(named.path()))
-  for problem in problems { warn("{problem}") }
+  warn_of(problems)
   if not problems.is_empty() { fail Failure.bad_input("stopped by an invalid layout") }
   swaps
 }
 
 fn load(options: Options, lists: Lists) -> Catalog {
+  // An invalid line is always reported, and stops the run unless it's to be skipped.
+  claim if succeeds {
+    any merge(_, _, _) returned merged {
+      identical(result, merged.0)
+        and (merged.1.is_empty() or options.skip_invalid)
+        and any warn_of(problems) returned _ { problems == merged.1 }
+    }
+  }
+
   layout = read_layout(options.layout) + options.swap
   layers = lists.map(list => read_source(list.path()))
   (catalog, problems) = merge(layers, select_platform(layers, options.platform), layout)
-  for problem in problems { warn("{problem}") }
+  warn_of(problems)
   if not problems.is_empty() and not options.skip_invalid {
     count = problems.size.with_noun("invalid line", "invalid lines")
     fail Failure.bad_input("stopped by {count} (see --skip-invalid)")
@@ -119,6 +138,13 @@ fn refuse_to_overwrite(inputs: [cli.File], out: Path) {
 }
 
 fn build(options: Options, lists: Lists, out: Path?) -> u8 {
+  claim succeeds == (write_lines returned _)
+  claim before write_lines(_, lines) {
+    any load(_, _) returned catalog {
+      lines == catalog.entries().map(entry => entry.line(catalog.platform))
+    }
+  }
+
   if out is some(path) {
     refuse_to_overwrite(lists, path)
     if options.layout is some(layout) { refuse_to_overwrite([layout], path) }
@@ -145,19 +171,27 @@ fn check(catalog: Catalog) -> u8 {
 }
 
 fn explain(catalog: Catalog, device: Device) -> u8 {
+  claim before print_report(lines) {
+    lines.first() == reports.verdict(device, catalog.choose(device))
+  }
+
   chosen = catalog.choose(device)
   print_report(reports.explanation(catalog, device, chosen))
   if chosen is none { 1 } else { 0 }
 }
 
 fn translate(catalog: Catalog, device: Device, samples_path: Path?) -> u8 {
+  claim before samples.translate(bindings, _) {
+    catalog.choose(device) is some(chosen) and bindings == chosen.entry.bindings
+  }
+
   chosen = catalog.choose(device)
   print_report([reports.verdict(device, chosen)])
   found = chosen else return 1
 
   (lines, problems) = samples.translate(found.entry.bindings, read_source(samples_path))
   print_report(lines)
-  for problem in problems { warn("{problem}") }
+  warn_of(problems)
   if problems.is_empty() { 0 } else { 2 }
 }
 
