@@ -1,89 +1,183 @@
 // Compares the whole program with a plain model that works on words. The choices are few, so that
 // lines often name the same device, control or input.
-import server/scenarios { run_command, write_file }
+import server/scenarios { read_file, run_command, write_file }
 import ./main
 
-table Pad | id: Str                            | product: Int {
-  first   | "030000005e0400008e02000010010000" | 1
-  second  | "030000005e0400008e02000014010000" | 1
-  third   | "030000005e0400008e02000020010000" | 1
-  rival   | "030000005e0400008f02000014010000" | 2
+table Pad        | product: Str | revision: Str | is_checked: Bool {
+  first          | "8e02"       | "1001"        | false
+  second         | "8e02"       | "1401"        | false
+  third          | "8e02"       | "2001"        | false
+  first_checked  | "8e02"       | "1001"        | true
+  second_checked | "8e02"       | "1401"        | true
+  rival          | "8f02"       | "1401"        | false
 }
 
-type Face = a | b | x
+fn id_with(pad: Pad, checksum: Str) -> Text {
+  "0300{checksum}5e040000{pad.product}0000{pad.revision}0000"
+}
+
+fn id(pad: Pad) -> Text {
+  id_with(pad, if pad.is_checked { "b981" } else { "0000" })
+}
+
+// An amendment to one slot replaces another of its control if they cover a common letter.
+table Slot       | sign: Str | control: Str  | covers: Str {
+  a              | ""        | "a"           | "pn"
+  b              | ""        | "b"           | "pn"
+  x              | ""        | "x"           | "pn"
+  trigger        | ""        | "lefttrigger" | "pn"
+  left           | ""        | "leftx"       | "pn"
+  left_positive  | "+"       | "leftx"       | "p"
+  left_negative  | "-"       | "leftx"       | "n"
+  right_negative | "-"       | "rightx"      | "n"
+}
 
 // Two wires compete if they cover a common letter.
-table Wire | text: Str | covers: Str {
-  button   | "b0"      | "b"
-  up       | "h0.1"    | "u"
-  right    | "h0.2"    | "r"
-  diagonal | "h0.3"    | "ur"
-  axis     | "a0"      | "pn"
-  positive | "+a0"     | "p"
-  negative | "-a0~"    | "n"
+table Wire   | text: Str | covers: Str {
+  button     | "b0"      | "b"
+  up         | "h0.1"    | "u"
+  right      | "h0.2"    | "r"
+  diagonal   | "h0.3"    | "ur"
+  axis       | "a0"      | "pn"
+  inverted   | "a0~"     | "pn"
+  positive   | "+a0"     | "p"
+  negative   | "-a0~"    | "n"
+  other_axis | "a1"      | "o"
 }
 
-type Pairs = List<(Face, Wire)>
-type Line = put(Pad, Pairs) | rebind(Pad, Face, Wire?) | remove(Pad) | foreign(Pad)
+table Value | text: Str {
+  empty     | ""
+  word      | "abxy"
+  condition | "!A:=1"
+}
 
-fn pair_text(pair: (Face, Wire)) -> Text { "{pair.0.name}:{pair.1.text}" }
+table Exchange | first: Str | second: Str {
+  a_b          | "a"        | "b"
+  x_b          | "x"        | "b"
+  a_trigger    | "a"        | "lefttrigger"
+  sticks       | "leftx"    | "rightx"
+}
 
-fn entry_text(pad: Pad, pairs: Pairs) -> Text {
-  "{pad.id},{pad.name},{pairs.map(pair => "{pair_text(pair)},").join("")}platform:Linux,\n"
+data Fields {
+  pairs: List<(Slot, Wire?)>,
+  hint: Value?,
+  face: Value?,
+  is_renamed: Bool,
+  // Whether a checksum is written as a pair, and not in the identifier.
+  has_crc_pair: Bool,
+}
+
+type Line = put(Pad, Fields) | amend(Pad, Fields) | remove(Pad) | foreign(Pad) | garbled(Pad)
+
+fn passed_on(fields: Fields) -> List<(Text, Text)> {
+  [("hint", fields.hint), ("face", fields.face)].filter_map(
+    ((key, value)) => ("{key}", "{(try value).text}")
+  )
+}
+
+fn fields_text(pad: Pad, fields: Fields, name: Str) -> Text {
+  var text = if pad.is_checked and fields.has_crc_pair {
+    "{id_with(pad, "0000")},{name}crc:81b9,"
+  } else {
+    "{id(pad)},{name}"
+  }
+
+  for (key, value) in passed_on(fields) { text.add("{key}:{value},") }
+  for (slot, wire) in fields.pairs { text.add("{slot.sign}{slot.control}:{wire?.text else ""},") }
+  if fields.is_renamed { text.add("name:Pad: №2,") }
+  text
 }
 
 fn line_text(line: Line) -> Text {
   match line {
-    :put(pad, pairs) => entry_text(pad, pairs)
-    :rebind(pad, face, wire) => "+{pad.id},{face.name}:{wire?.text else ""}\n"
-    :remove(pad) => "-{pad.id}\n"
-    :foreign(pad) => "{pad.id},Foreign,a:b9,platform:Windows,\n"
+    :put(pad, fields) => "{fields_text(pad, fields, "{pad.name},")}platform:Linux,\n"
+    :amend(pad, fields) => "+{fields_text(pad, fields, "")}\n"
+    :remove(pad) => "-{id(pad)}\n"
+    :foreign(pad) => "{id(pad)},Foreign,a:b9,platform:Windows,\n"
+    :garbled(pad) => "+{id(pad)},a:b9,oops\n"
   }
 }
 
-// Returns what's bound on one pad, after all the lines and with a and b exchanged.
-fn final_pairs(lines: [Line], pad: Pad) -> Pairs? {
-  var current: Pairs? = none
-  for line in lines {
-    match line {
-      :put(named, pairs) if named == pad => current = Set.of(pairs).keys()
-      :remove(named) if named == pad => current = none
-      :rebind(named, face, wire) if named == pad => if edit current is some(pairs) {
-        pairs.retain(pair => pair.0 != face)
-        if wire is some(given) { pairs.push((face, given)) }
-      }
-      else => {}
+data Row { pad: Pad, name: Text, pairs: List<(Slot, Wire)> = [], extras: List<(Text, Text)> = [] }
+
+fn share_a_letter(a: Str, b: Str) -> Bool { a.bytes.any(letter => b.has(letter)) }
+
+fn Row.fill(edit self, fields: Fields) {
+  if fields.is_renamed { @name = "Pad: №2" }
+  for (named, _) in fields.pairs {
+    @pairs.retain(
+      ((slot, _)) => slot.control != named.control or not share_a_letter(slot.covers, named.covers)
+    )
+  }
+
+  for (slot, wire) in fields.pairs {
+    if wire is some(given) { @pairs.push_unique((slot, given)) }
+  }
+
+  for extra in passed_on(fields) {
+    if @extras.find_where(each => each.0 == extra.0) is some(at) {
+      @extras[at] = extra
+    } else {
+      @extras.push(extra)
     }
   }
 
-  (try current).map(
-    ((face, wire)) => (
-      match face {
-        :a => Face.b
-        :b => :a
-        :x => :x
-      },
-      wire,
-    )
-  )
+  @extras.retain(extra => extra.1 != "")
 }
 
-fn final_list(lines: [Line]) -> List<(Pad, Pairs)> {
-  var pads = List<Pad>()
-  for line in lines {
-    if line is :put(pad, _) { pads.push_unique(pad) }
+// Returns the rows in the order of their first lines, and the places of the invalid lines.
+fn layered(files: [(Str, List<Line>)]) -> (List<Row>, List<Text>) {
+  var rows = List<Row?>.filled(Pad.all.size, none), order = List<Pad>(), invalid = List<Text>()
+  for (file, lines) in files {
+    for index, line in lines {
+      match line {
+        :put(pad, fields) => {
+          var row = Row { pad, name: pad.name }
+          row.fill(fields)
+          rows[Int(pad)] = row
+          order.push_unique(pad)
+        }
+        :amend(pad, fields) if rows[Int(pad)] is not none => if edit rows[Int(pad)] is some(row) {
+          row.fill(fields)
+        }
+        :remove(pad) if rows[Int(pad)] is not none => rows[Int(pad)] = none
+        :amend(_, _) | :remove(_) | :garbled(_) => invalid.push("{file}:{index + 1}:")
+        :foreign(_) => {}
+      }
+    }
   }
 
-  pads.filter_map(pad => (pad, try final_pairs(lines, pad)))
+  (order.filter_map(pad => rows[Int(pad)]), invalid)
 }
 
-fn expected_conflicts(list: [(Pad, Pairs)]) -> List<Text> {
+fn pair_text(pair: (Slot, Wire), layout: [Exchange]) -> Text {
+  var control = pair.0.control
+  for exchange in layout {
+    if control == exchange.first {
+      control = exchange.second
+    } else if control == exchange.second {
+      control = exchange.first
+    }
+  }
+
+  "{pair.0.sign}{control}:{pair.1.text}"
+}
+
+fn row_text(row: Row, layout: [Exchange]) -> Text {
+  pairs = row.pairs.map(pair => "{pair_text(pair, layout)},").join("")
+  extras = row.extras.map(((key, value)) => "{key}:{value},").join("")
+  "{id(row.pad)},{row.name},{pairs}{extras}platform:Linux,"
+}
+
+fn expected_conflicts(rows: [Row], layout: [Exchange]) -> List<Text> {
   var found = List<Text>()
-  for (pad, pairs) in list {
-    for i, a in pairs {
-      for b in pairs[i + 1..] {
-        if not a.1.covers.bytes.any(letter => b.1.covers.has(letter)) { continue }
-        found.push("{pad.name}: {pair_text(a)} and {pair_text(b)} compete for one input")
+  for row in rows {
+    for i, a in row.pairs {
+      for b in row.pairs[i + 1..] {
+        if not share_a_letter(a.1.covers, b.1.covers) { continue }
+        found.push(
+          "{row.name}: {pair_text(a, layout)} and {pair_text(b, layout)} compete for one input"
+        )
       }
     }
   }
@@ -93,34 +187,76 @@ fn expected_conflicts(list: [(Pad, Pairs)]) -> List<Text> {
 
 fn without_place(line: Str) -> Text { line.cut(' ').1 else panic("the line has no place") }
 
-fn expected_verdict(list: [(Pad, Pairs)], pad: Pad) -> Text {
-  if list.any(entry => entry.0 == pad) { return "{pad.id} receives {pad.name}: an exact match" }
-  entry =
-    list.first_where(each => each.0.product == pad.product) else return "{pad.id} receives no entry"
-  "{pad.id} receives {entry.0.name}: a match that ignores the revision"
+// Searches the list once for each kind of match, from the best to the worst.
+fn received(rows: [Row], pad: Pad) -> (Row, Text)? {
+  searches = [
+    (true, pad.is_checked, "an exact match"),
+    (true, false, "the same revision, for any checksum"),
+    (false, pad.is_checked, "a match that ignores the revision"),
+    (false, false, "a match that ignores the revision, for any checksum"),
+  ]
+  for (needs_revision, is_checked, how) in searches {
+    for row in rows {
+      if row.pad.product != pad.product or row.pad.is_checked != is_checked { continue }
+      if row.pad.revision == pad.revision or not needs_revision { return (row, how) }
+    }
+  }
+
+  none
 }
 
-test "matches a plain model" (community: List<Line>, fixes: List<Line>, pad: Pad) with scenarios {
-  list = final_list(community + fixes)
+const samples = "b0=1\nh0=1\nh0=2\na0=0 a1=0\na0=20000\na0=-20000\nb0=1 h0=3 a0=-9 a1=9\n"
+
+test "matches a plain model" (
+  community: List<Line>,
+  fixes: List<Line>,
+  in_file: List<Exchange>,
+  in_options: List<Exchange>,
+  pad: Pad,
+) with scenarios {
+  (rows, invalid) = layered([("community", community), ("fixes", fixes)])
+  layout = in_file + in_options
   scenarios.run(main.main, autostart: false, () => {
-    // The first line makes sure that some line is for Linux.
-    write_file("community", "-xinput,platform:Linux\n" + community.map(line_text).join(""))
+    // This makes sure that some line is for Linux.
+    write_file("linux", "xinput,Pad,platform:Linux\n-xinput\n")
+    write_file("community", community.map(line_text).join(""))
     write_file("fixes", fixes.map(line_text).join(""))
-    inputs = "community fixes -p Linux --swap a=b --skip-invalid"
+    write_file("layout", in_file.map(each => "swap {each.first} {each.second}\n").join(""))
+    swaps = in_options.map(each => " --swap {each.first}={each.second}").join("")
+    strict = "linux community fixes -p Linux --layout layout{swaps}"
+    inputs = "{strict} --skip-invalid"
 
     built = run_command("build {inputs}")
     expect built.exit_code == 0
-    expect built.stdout == list.map(((named, pairs)) => entry_text(named, pairs)).join("")
+    expect built.stdout == rows.map(row => "{row_text(row, layout)}\n").join("")
+
+    write_file("out", "last list\n")
+    saved = run_command("build {strict} -o out")
+    expect (saved.exit_code, read_file("out"))
+      == if invalid.is_empty() { (0, built.stdout) } else { (2, "last list\n") }
 
     checked = run_command("check {inputs}")
-    expect checked.stdout.lines().map(without_place).sorted() == expected_conflicts(list)
+    conflicts = expected_conflicts(rows, layout)
+    expect checked.stdout.lines().map(without_place).sorted() == conflicts
+    expect checked.exit_code == if conflicts.is_empty() { 0 } else { 1 }
+    places = checked.stderr.lines().map(line => "{line.cut(' ').0}")
+    expect places.filter(place => place != "padlist:") == invalid
 
     // The built list gives the same answers as its sources.
     write_file("built", built.stdout)
     expect run_command("build built").stdout == built.stdout
     for arguments in [inputs, "built"] {
-      explained = run_command("explain {pad.id} {arguments}")
-      expect explained.stdout.lines()[0] == expected_verdict(list, pad)
+      explained = run_command("explain {id(pad)} {arguments}")
+      lines = explained.stdout.lines()
+      if received(rows, pad) is some((row, how)) {
+        expect (explained.exit_code, lines[0]) == (0, "{id(pad)} receives {row.name}: {how}")
+        expect lines.has("  {row_text(row, layout)}")
+      } else {
+        expect (explained.exit_code, lines[0]) == (1, "{id(pad)} receives no entry")
+      }
     }
+
+    expect run_command("translate {id(pad)} built", input: samples).stdout
+      == run_command("translate {id(pad)} {inputs}", input: samples).stdout
   })
 }
