@@ -111,3 +111,7 @@ pub Input is Shown {
 pub Binding is Shown {
   fn text(self) -> Text { "{@target}:{@input}" }
 }
+
+pub proof fn a_target_reads_back(target: Target) { claim Target.parse("{target}") == target }
+
+pub proof fn an_input_reads_back(input: Input) { claim Input.parse("{input}") == input }

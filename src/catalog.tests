@@ -1,9 +1,13 @@
 const pad = "030000005e0400008e02000014010000"
 const revised = "030000005e0400008e02000015010000"
 
+fn source(lines: [Text]) -> Source {
+  Source { name: "list", lines: lines.map(line => copy line.bytes) }
+}
+
 // Returns the merged list, and then its problems.
-fn merged(lines: [Str]) -> List<Text> {
-  (catalog, problems) = merge([Source { name: "list", lines: lines.map(line => copy line.bytes) }])
+fn merged(lines: [Text]) -> List<Text> {
+  (catalog, problems) = merge([source(lines)])
   catalog.entries().map(entry => entry.line()) + problems.map(problem => "{problem}")
 }
 
@@ -22,7 +26,7 @@ test "an amendment changes only what it names" {
 
 test "a removal leaves other revisions, and an entry that comes back has its old place" {
   lines: List<Text> = ["{pad},Pad,a:b0", "{revised},Revised,a:b1", "-{pad}"]
-  expect merged(lines.map(line => line[..])) == ["{revised},Revised,a:b1,"]
+  expect merged(lines) == ["{revised},Revised,a:b1,"]
   expect merged([lines[0], lines[1], lines[2], "{pad},Back"])
     == ["{pad},Back,", "{revised},Revised,a:b1,"]
 }
@@ -52,4 +56,33 @@ test "whatever is made of a damaged list reads back the same" (position: u16, ne
 
   (catalog, _) = merge([Source { name: "list", lines: text.split('\n').map(line => copy line) }])
   for entry in catalog.entries() { expect Change.parse(entry.line()) == :put(entry) }
+}
+
+// These are the pieces that could make a name or a value read differently the second time.
+table Piece | text: Str {
+  word      | "Pad"
+  accent    | "é"
+  blank     | " "
+  tab       | "\t"
+  colon     | ":"
+  comma     | ","
+  comment   | "#"
+  control   | "a"
+  input     | "b0"
+  platform  | "platform"
+  name      | "name"
+  crc       | "crc"
+}
+
+test "whatever name or value is accepted means the same in the written list" {
+  texts =
+    Piece.all.flat_map(a => Piece.all.flat_map(b => Piece.all.map(c => "{a.text}{b.text}{c.text}")))
+  for text in texts {
+    for line in ["{pad},{text}", "+{pad},name:{text}", "+{pad},hint:{text}"] {
+      (first, _) = merge([source(["{pad},Pad,a:b0", line])], "Linux")
+      (second, problems) =
+        merge([source(first.entries().map(entry => entry.line("Linux")))], "Linux")
+      expect problems.is_empty() and second.entries() == first.entries()
+    }
+  }
 }

@@ -151,3 +151,5 @@ proof fn same_model_bytes(a: Device, b: Device) {
   if codec.hex_decoded(a.id) is some(x) { codec.hex_round_trip(model_bytes(x)) }
   if codec.hex_decoded(b.id) is some(y) { codec.hex_round_trip(model_bytes(y)) }
 }
+
+pub proof fn an_identifier_reads_back(device: Device) { claim Device.parse(device.id) == device }
