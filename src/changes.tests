@@ -26,6 +26,7 @@ test "a line that can't be understood is refused with the reason" {
     ("{id}", "expected a device identifier, a name and bindings"),
     ("{id},,a:b0", "expected a device identifier, a name and bindings"),
     ("{id},a:b0,b:b1", "expected a device identifier, a name and bindings"),
+    ("{id},a : b0", "expected a device identifier, a name and bindings"),
     ("0300,Pad,a:b0", "`0300` isn't a device identifier of 32 hex digits"),
     ("{id},Pad,Pro,a:b0", "`Pro` isn't a pair such as a:b0"),
     ("{id},Pad,lefttriger:a2", "`lefttriger` isn't a control"),
@@ -38,6 +39,16 @@ test "a line that can't be understood is refused with the reason" {
     ("-{id},guide:", "a removal takes the whole entry. To unbind a control, write +ID,guide:"),
   )
   expect Change.parse(line) fails Invalid { reason }
+}
+
+test "a removal can't have a name or a pair to pass on, but can have a checksum" {
+  expect Change.parse("-{id},{each("name:Pad", "type:x")}") fails Invalid { .. }
+  expect Change.parse("-{id},crc:81b9") == Change.parse("-0300b9815e0400008e02000014010000")
+}
+
+test "each pair that's passed on is kept" {
+  line = "{id},Pad,hint:A,sdk>=:29,sdk<=:33,type:xbox,face:abxy,"
+  expect rewritten(line) == line
 }
 
 test "any bindings read back in their order" (bindings: List<Binding>) {

@@ -17,6 +17,7 @@ test "an identifier of an older form is all model" {
   id = each("5e048e02000000000000504944564944", "5e040000000000008e02000001000000", "xinput")
   expect device(id) == Device { id, model: id }
   expect device(id).with_checksum(1) is none
+  expect device(id).with_checksum(0) == device(id)
 }
 
 test "a malformed identifier is refused" {

@@ -201,6 +201,21 @@ test "an explanation has the entry's history, and the entries that lost" with sc
   })
 }
 
+test "an entry that comes back is added again, and other models' removals aren't shown"
+    with scenarios {
+  with_tool(() => {
+    write_file("patch", "-{stick}\n-{pad}\n")
+    expect run_command("explain {pad} community patch fixes").stdout == """
+      {pad} receives Fixed Pad: an exact match
+        added at community:3
+        removed at patch:2
+        added at fixes:1
+        {pad},Fixed Pad,a:b3,b:b1,
+
+      """
+  })
+}
+
 test "a device that receives nothing" with scenarios {
   with_tool(() => {
     expect run_command("explain {stick} fixes")
@@ -247,6 +262,8 @@ test "files that can't be used" with scenarios {
     expect run_command("build missing") == refused("padlist: missing: no such file or folder\n")
     expect run_command("build community fixes -o ./fixes")
       == refused("padlist: --out would overwrite the input fixes\n")
+    expect run_command("build community fixes -o community")
+      == refused("padlist: --out would overwrite the input community\n")
     expect run_command("build community -o nowhere/out") == CommandResult {
       exit_code: 3,
       stderr: "padlist: the output was lost: nowhere/out: no such file or folder\n",

@@ -1,0 +1,19 @@
+test "a line is for the platform that it names, or for all if it names none" {
+  (pairs, is_for_linux) = each(
+    ("a:b0", true),
+    ("platform:", true),
+    ("platform: ,a:b0", true),
+    (" platform : linux ", true),
+    (" platform : Windows ", false),
+    ("platform:Linux 2", false),
+    ("hint:platform:Windows", true),
+    // This has to reach the parser, which reports that the pair is given twice.
+    ("platform:Windows,platform:Linux", true),
+  )
+  expect is_for("xinput,Pad,{pairs}", "Linux") == is_for_linux
+}
+
+test "a platform's name has to read back from a line" {
+  expect is_one_name("Mac OS X")
+  expect not is_one_name(each("", " Linux", "Linux ", "Li\tnux", "Linux,a:b0", "Linux\n"))
+}
