@@ -37,6 +37,21 @@ test "only a stick has halves" {
   expect Target.parse(each("+a", "-lefttrigger", "lefttriger", "")) is none
 }
 
+test "every control has its name and its kind" {
+  buttons = """
+    a b x y back guide start leftstick rightstick leftshoulder rightshoulder
+    dpup dpdown dpleft dpright misc1 misc2 misc3 misc4 misc5 misc6
+    paddle1 paddle2 paddle3 paddle4 touchpad
+    """
+  (kind, names): (Kind, Str) = each(
+    (:button, buttons),
+    (:trigger, "lefttrigger righttrigger"),
+    (:stick, "leftx lefty rightx righty"),
+  )
+  expect Control.all.filter(control => control.kind == kind).map(control => control.name)
+    == names.words().list()
+}
+
 test "both sides of a binding read back as they're written" (binding: Binding) {
   expect Target.parse("{binding.target}") == binding.target
   expect Input.parse("{binding.input}") == binding.input

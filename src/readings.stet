@@ -188,3 +188,28 @@ pub proof fn no_conflict_is_missed(a: Binding, b: Binding, reading: Reading) {
 
   claim if value(a, reading) != 0 and value(b, reading) != 0 { conflicts.compete(a.input, b.input) }
 }
+
+// The gesture to try on two inputs that compete.
+spec fn shared_gesture(a: Input, b: Input) -> Reading {
+  match (a, b) {
+    (:button(index), _) => :button(index, true)
+    (:hat(index, first), :hat(_, second)) if (first & second & 8) != 0 => :hat(index, 8)
+    (:hat(index, first), :hat(_, second)) if (first & second & 4) != 0 => :hat(index, 4)
+    (:hat(index, first), :hat(_, second)) if (first & second & 2) != 0 => :hat(index, 2)
+    (:hat(index, _), _) => :hat(index, 1)
+    (:axis(index, :negative, _), _) | (:axis(index, _, _), :axis(_, :negative, _)) =>
+      :axis(index, -16384)
+    (:axis(index, _, _), _) => :axis(index, 16384)
+  }
+}
+
+// If two inputs count as competing, one gesture would move a trigger that's bound to either.
+pub proof fn no_conflict_is_made_up(a: Input, b: Input) {
+  require conflicts.compete(a, b)
+
+  spec reading = shared_gesture(a, b)
+  spec target = Target { control: :lefttrigger }
+  claim is_one_gesture(reading)
+  claim value(Binding { target, input: a }, reading) != 0
+  claim value(Binding { target, input: b }, reading) != 0
+}

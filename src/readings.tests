@@ -55,6 +55,11 @@ test "a button or a hat moves a control all the way" {
   expect value(binding("{target}:h0.1"), each(:hat(0, 0), :hat(0, 4), :hat(1, 1))) == 0
 }
 
+test "a binding to two directions of a hat is pressed by either" {
+  expect value(binding("a:h0.3"), :hat(0, each(1, 2, 3, 6))) == 1
+  expect value(binding("a:h0.3"), :hat(0, each(0, 4, 12))) == 0
+}
+
 test "the first binding that isn't at rest gives a control its value" {
   halves = [binding("-leftx:b0"), binding("+leftx:b1")]
   expect control_value(:leftx, halves, [:button(0, false), :button(1, true)]) == 32767
