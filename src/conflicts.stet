@@ -33,6 +33,12 @@ pub spec fn are_apart(bindings: [Binding]) -> Bool {
   }
 }
 
+spec fn is_noted(first: Binding, second: Binding, conflicts: [Conflict]) -> Bool {
+  first == second
+    or not compete(first.input, second.input)
+    or conflicts.has(Conflict { first, second })
+}
+
 pub fn find(bindings: [Binding]) -> List<Conflict> {
   claim result.is_empty() == are_apart(bindings)
   claim every found in result {
@@ -47,16 +53,24 @@ pub fn find(bindings: [Binding]) -> List<Conflict> {
   }
 
   claim every j in 0..bindings.size {
-    every i in 0..j {
-      if bindings[i] != bindings[j] and compete(bindings[i].input, bindings[j].input) {
-        result.has(Conflict { first: bindings[i], second: bindings[j] })
-      }
-    }
+    every i in 0..j { is_noted(bindings[i], bindings[j], result) }
   }
 
   var conflicts = List<Conflict>()
   for at, second in bindings {
-    for first in bindings[..at] {
+    // Without these invariants, the prover only sometimes finds the proof.
+    invariant every j in 0..at {
+      every i in 0..j { is_noted(bindings[i], bindings[j], conflicts) }
+    }
+
+    for done, first in bindings[..at] {
+      // The earlier rows stay noted as this one grows.
+      invariant every j in 0..at {
+        every i in 0..j { is_noted(bindings[i], bindings[j], conflicts) }
+      }
+
+      invariant every i in 0..done { is_noted(bindings[i], second, conflicts) }
+
       if compete(first.input, second.input) and first != second {
         conflicts.push(Conflict { first, second })
       }
