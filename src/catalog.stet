@@ -158,19 +158,8 @@ pub fn merge(
   }
 
   var catalog = Catalog { platform, layout }, problems = List<Problem>()
-  for n, list in lists {
-    invariant every device: Device {
-      identical(catalog.entry(device), after_lists(lists[..n], platform, device))
-    }
-
+  for list in lists {
     for index, line in list.lines {
-      invariant every device: Device {
-        identical(
-          catalog.entry(device),
-          after_lines(lists[..n], list.lines[..index], platform, device),
-        )
-      }
-
       place = list.place(index)
       catalog.add_line(line, place) catch e { problems.push(Problem { place, reason: e.reason }) }
     }

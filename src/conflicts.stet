@@ -69,6 +69,7 @@ pub fn find(bindings: [Binding]) -> List<Conflict> {
         every i in 0..j { is_noted(bindings[i], bindings[j], conflicts) }
       }
 
+      // So does the part of this row that's done.
       invariant every i in 0..done { is_noted(bindings[i], second, conflicts) }
 
       if compete(first.input, second.input) and first != second {

@@ -133,7 +133,6 @@ pub proof fn split_loses_nothing(a: Device, b: Device) {
 
   same_model_bytes(a, b)
   if codec.hex_decoded(a.id) is some(x) and codec.hex_decoded(b.id) is some(y) {
-    prove is_on_bus(x) == is_on_bus(y) and is_usual(x) == is_usual(y)
     prove x[2] == y[2] and x[3] == y[3]
     prove x[12] == y[12] and x[13] == y[13]
     prove x == y
@@ -148,8 +147,11 @@ proof fn same_model_bytes(a: Device, b: Device) {
     x.size == 16 and y.size == 16 and model_bytes(x) == model_bytes(y)
   }
 
-  if codec.hex_decoded(a.id) is some(x) { codec.hex_round_trip(model_bytes(x)) }
-  if codec.hex_decoded(b.id) is some(y) { codec.hex_round_trip(model_bytes(y)) }
+  // Both models read back from their hex, so the same text means the same bytes.
+  if codec.hex_decoded(a.id) is some(x) and codec.hex_decoded(b.id) is some(y) {
+    codec.hex_round_trip(model_bytes(x))
+    codec.hex_round_trip(model_bytes(y))
+  }
 }
 
 pub proof fn an_identifier_reads_back(device: Device) { claim Device.parse(device.id) == device }

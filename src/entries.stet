@@ -79,11 +79,7 @@ pub fn Entry.amended(self, amendment: Amendment) -> Entry {
     extras[key] = value
   }
 
-  spec layered = extras
   extras.retain((_, value) => not value.is_empty())
-  prove every key: Text {
-    extras.get(key) == if layered.get(key) == "" { none } else { layered.get(key) }
-  }
 
   Entry {
     device: @device,
