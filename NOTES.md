@@ -7,6 +7,7 @@
 - **Should a conflict stop a build?** It's only a warning there, since community entries sometimes share an input on purpose. `check` fails on one.
 - **Do conditions make two entries for one device distinct?** No. The pairs `hint`, `sdk>=` and `sdk<=` are passed on without being evaluated, so of two lines that differ only in them, the later replaces the earlier.
 - **Should a reading of 0 center every stick?** Not here. A binding stretches its input's range over its control's, so `leftx:+a0` is for an axis that runs from 0 to 32767, and gives -32768 at 0. Likewise `+leftx:a0` is halfway at 0, and `+leftx:+a0~` at its end. `check` doesn't warn of these.
+- **What if the disk fails after the new list has replaced the old?** Rule 6 can't be kept then, since putting the old list back needs that disk too. If a save's last sync fails, the whole new list stays, and the build exits with 3 and says that it's in place.
 
 ## Rules that must always hold
 1. An exact device match always beats a match that ignores the revision, and no device gets another model's entry.

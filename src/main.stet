@@ -113,11 +113,24 @@ fn load(options: Options, lists: Lists) -> Catalog {
   catalog
 }
 
+// A save's last step is a sync, which can fail after the file has been replaced.
+fn outcome_of_failed_write(out: Path?, lines: [Text]) -> Str {
+  path = out else return "the output was lost"
+  is_in_place = {
+    // Reading a pipe or a terminal would wait for input.
+    io.stat(path)?.kind == :file and io.read(path) == lines.map(line => "{line}\n").join("").bytes
+  } catch _ {
+    return "the new list may not have been saved"
+  }
+
+  if is_in_place { "the new list is in place, but may not last" } else { "the output was lost" }
+}
+
 fn write_lines(out: Path?, lines: [Text]) {
   io.save_or_print(out, add => {
     for line in lines { add("{line}\n") }
   }) catch e {
-    fail Failure.write_failed("the output was lost: {e.unquoted()}")
+    fail Failure.write_failed("{outcome_of_failed_write(out, lines)}: {e.unquoted()}")
   }
 }
 
