@@ -109,6 +109,9 @@ pub fn Catalog.choose(self, device: Device) -> Match? {
     }
   }
 
+  // Ties go by the order of the written list.
+  claim identical(result, matching.choose(@entries(), device))
+
   matching.choose(@entries(), device)
 }
 
