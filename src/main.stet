@@ -219,7 +219,7 @@ fn run(options: Options) -> u8 {
 }
 
 fn main() -> u8 {
-  options = cli.read<Options>("padlist") catch e { return cli.report(e) }
+  options = cli.read<Options>("padlist", reject_repeats: true) catch e { return cli.report(e) }
   run(options) catch failure {
     (code, message): (u8, Str) = match failure {
       :bad_input(message) => (2, message)
