@@ -80,6 +80,24 @@ test "a list is built for one platform" with scenarios {
   })
 }
 
+test "a name in Latin-1 only matters on its own platform" with scenarios {
+  with_tool(() => {
+    windows = concat(["{stick},Man", [0xe9], "tte,a:b2,platform:Windows,\n"])
+    write_file("all", concat(["{pad},Pad,a:b0,platform:Linux,\n", windows]))
+    expect run_command("build all -p Linux") == CommandResult {
+      stdout: "{pad},Pad,a:b0,platform:Linux,\n",
+      stderr: "padlist: left out Windows (1 line)\n",
+    }
+
+    expect run_command("build all -p Windows") == refused("""
+      padlist: left out Linux (1 line)
+      all:2: the line isn't UTF-8
+      padlist: stopped by 1 invalid line (see --skip-invalid)
+
+      """)
+  })
+}
+
 test "a line that names no platform is given the list's" with scenarios {
   with_tool(() => {
     write_file("linux", "{pad},Pad,a:b0,platform:Linux,\n")
