@@ -1,6 +1,6 @@
 // Compares the whole program with a plain model that works on words. The choices are few, so that
 // lines often name the same device, control or input.
-import server/scenarios { read_file, run_command, write_file }
+import server/scenarios { CommandResult, read_file, run_command, write_file }
 import ./main
 
 table Pad        | product: Str | revision: Str | is_checked: Bool {
@@ -258,5 +258,38 @@ test "matches a plain model" (
 
     expect run_command("translate {id(pad)} built", input: samples).stdout
       == run_command("translate {id(pad)} {inputs}", input: samples).stdout
+  })
+}
+
+// A control character is refused in a line for any platform. Some of them start with 0xc2.
+type Printable = u8 where it >= 0x20 and it != 0x7f and it != 0xc2
+
+type Scrap = bytes(List<Printable>) | binding | identifier | platform
+
+fn scrap_bytes(scrap: Scrap) -> List<u8> {
+  match scrap {
+    :bytes(bytes) => concat([",", bytes.map(byte => u8(byte))])
+    :binding => concat([",a:b9"])
+    :identifier => concat([",{id(:second)}"])
+    :platform => concat([", platform : WINDOWS"])
+  }
+}
+
+test "a line for another platform is counted once, whatever else it holds" (
+  before: List<Scrap>,
+  after: List<Scrap>,
+) with scenarios {
+  sign = each("", "+", "-")
+  scenarios.run(main.main, autostart: false, () => {
+    own = "{id(:first)},Pad,a:b0,platform:Linux,\n"
+    foreign = concat([
+      "{sign}{id(:first)}",
+      before.flat_map(scrap_bytes),
+      ",platform:Windows",
+      after.flat_map(scrap_bytes),
+    ])
+    write_file("list", concat(["xinput,Pad,platform:Windows\n", own, foreign]))
+    expect run_command("build list -p Linux")
+      == CommandResult { stdout: own, stderr: "padlist: left out Windows (2 lines)\n" }
   })
 }
