@@ -134,8 +134,8 @@ fn Catalog.add_line(edit self, line: [u8], place: Place) {
     identical(@entry(device), after_change((old self).entry(device), change, device))
   }
 
-  text = sources.content(line) else return
-  if platforms.is_for(text, @platform) { @apply(Change.parse(text), place) }
+  bytes = sources.content(line) else return
+  if platforms.is_for(bytes, @platform) { @apply(Change.parse(sources.decode(bytes)), place) }
 }
 
 // A line that has a problem changes nothing.

@@ -8,9 +8,9 @@ import ./sources { Problem, Source }
 // What a line asks for. It's none for a comment, an unreadable line or one for another platform.
 pub spec fn change_in(line: [u8], platform: Text?) -> Change? {
   opaque
-  text = try (sources.content(line) catch _ { none })
-  if not platforms.is_for(text, platform) { return none }
-  Change.parse(text) catch _ { none }
+  bytes = try (sources.content(line) catch _ { none })
+  if not platforms.is_for(bytes, platform) { return none }
+  Change.parse(sources.decode(bytes)) catch _ { none }
 }
 
 pub spec fn after_change(before: Entry?, change: Change?, device: Device) -> Entry? {
@@ -46,8 +46,10 @@ pub spec fn after_lists(lists: [Source], platform: Text?, device: Device) -> Ent
 
 pub spec fn is_unreadable(line: [u8], platform: Text?) -> Bool {
   opaque
-  text = (sources.content(line) catch _ { return true }) else return false
-  platforms.is_for(text, platform) and Change.parse(text) fails _
+  bytes = (sources.content(line) catch _ { return true }) else return false
+  if not platforms.is_for(bytes, platform) { return false }
+  text = sources.decode(bytes) catch _ { return true }
+  Change.parse(text) fails _
 }
 
 // The line can't be read, or it corrects an entry that isn't there at that point.

@@ -13,18 +13,20 @@ fn is_one_name(text: Str) -> Bool {
     and not sources.has_control_character(text)
 }
 
-// This doesn't parse the rest of the line, since a mistake for another platform doesn't matter.
-fn named_in(line: Str) -> List<Text> {
+// This doesn't decode or parse the rest, since a mistake for another platform doesn't matter.
+fn named_in(line: [u8]) -> List<Text> {
   var names = List<Text>()
   for field in line.split(',') {
-    (key, some(name)) = field.cut(':') else continue
-    if key.trim() == "platform" and not name.is_blank() { names.push(name.trim()) }
+    (key, some(value)) = field.cut(':') else continue
+    if key.trim() != "platform" { continue }
+    name = value.trim().utf8() else continue
+    if not name.is_empty() { names.push(name) }
   }
 
   names
 }
 
-pub fn is_for(line: Str, platform: Text?) -> Bool {
+pub fn is_for(line: [u8], platform: Text?) -> Bool {
   wanted = platform else return true
   names = named_in(line)
   names.is_empty() or names.any(name => name.equals_no_case_ascii(wanted))
@@ -40,13 +42,16 @@ pub Tally is Shown {
 fn tally(lists: [Source]) -> List<Tally> {
   var tallies = Map<Text, Tally>()
   for list in lists {
-    // The merge reports the problems.
-    _ = list.each_line(line => {
-      for name in named_in(line) {
-        edit found = tallies.get_or_insert(name.lower_ascii(), Tally { name, lines: 0 })
-        found.lines += 1
+    for line in list.lines {
+      // The merge reports the problems.
+      bytes = (sources.content(line) catch _ { none }) else continue
+      var counted = Set<Text>()
+      for name in named_in(bytes) {
+        key = name.lower_ascii()
+        edit found = tallies.get_or_insert(key, Tally { name, lines: 0 })
+        if counted.add(key) { found.lines += 1 }
       }
-    })
+    }
   }
 
   tallies.values()

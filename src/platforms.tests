@@ -13,6 +13,16 @@ test "a line is for the platform that it names, or for all if it names none" {
   expect is_for("xinput,Pad,{pairs}", "Linux") == is_for_linux
 }
 
+test "a line whose platform isn't UTF-8 reaches the parser, which reports it" {
+  expect is_for(concat(["xinput,Pad,platform:Lin", [0xfc], "x"]), "Linux")
+}
+
+test "a line counts once for each platform that it names" {
+  line = concat(["xinput,Pad,platform:iOS,platform:Windows,platform:IOS"])
+  expect tally([Source { name: "list", lines: [line] }]).map(each => "{each}")
+    == ["iOS (1 line)", "Windows (1 line)"]
+}
+
 test "a platform's name has to read back from a line" {
   expect is_one_name("Mac OS X")
   expect not is_one_name(each("", " Linux", "Linux ", "Li\tnux", "Linux,a:b0", "Linux\n"))

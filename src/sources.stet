@@ -30,13 +30,17 @@ pub fn has_control_character(text: [u8]) -> Bool {
 }
 
 // Returns none for a blank line or a comment.
-pub fn content(line: [u8]) -> Str? {
+pub fn content(line: [u8]) -> [u8]? {
   // This covers comments too, since a file whose lines end in a bare CR would be one long comment.
   if has_control_character(line) { fail Invalid { reason: "the line has a control character" } }
 
   trimmed = line.trim()
   if trimmed.is_empty() or trimmed.starts_with("#") { return none }
-  trimmed.utf8() else fail Invalid { reason: "the line isn't UTF-8" }
+  trimmed
+}
+
+pub fn decode(line: [u8]) -> Str {
+  line.utf8() else fail Invalid { reason: "the line isn't UTF-8" }
 }
 
 // Calls `handle` for each line that says something, and returns a problem for each that's invalid.
@@ -44,7 +48,7 @@ pub fn Source.each_line(self, handle: fn(Str) fails Invalid) -> List<Problem> {
   var problems = List<Problem>()
   for index, line in @lines {
     {
-      if content(line) is some(text) { handle(text) }
+      if content(line) is some(bytes) { handle(decode(bytes)) }
     } catch e {
       problems.push(Problem { place: @place(index), reason: e.reason })
     }
