@@ -107,6 +107,14 @@ test "a line that names no platform is given the list's" with scenarios {
   })
 }
 
+test "a line that's skipped doesn't give the list its platform" with scenarios {
+  with_tool(() => {
+    write_file("pasted", "{stick},Stick,q:b0,platform:Windows,\n")
+    expect run_command("build fixes pasted --skip-invalid")
+      == CommandResult { stdout: fixes, stderr: "pasted:1: `q` isn't a control\n" }
+  })
+}
+
 test "conflicts fail a check, and are warnings in a build" with scenarios {
   with_tool(() => {
     expect run_command("check community") == CommandResult {}
