@@ -300,3 +300,46 @@ test "a line for another platform is counted once, whatever else it holds" (
     }
   })
 }
+
+table Label | pair: Str {
+  unnamed   | ""
+  usual     | "platform:Linux,"
+  shouted   | "platform:LINUX,"
+}
+
+type Attempt = put | amend | remove | garbled | latin1
+
+fn attempt_line(attempt: Attempt, pad: Pad, label: Label) -> List<u8> {
+  match attempt {
+    :put => concat(["{id(pad)},Pad,a:b0,{label.pair}\n"])
+    :amend => concat(["+{id(pad)},b:b0,{label.pair}\n"])
+    :remove => concat(["-{id(pad)},{label.pair}\n"])
+    :garbled => concat(["{id(pad)},Pad,oops,{label.pair}\n"])
+    :latin1 => concat(["{id(pad)},Man", [0xe9], "tte,{label.pair}\n"])
+  }
+}
+
+test "skipping the invalid lines builds the same list as deleting them" (
+  attempts: List<(Attempt, Pad, Label)>,
+) with scenarios {
+  options = each("", " -p linux")
+  scenarios.run(main.main, autostart: false, () => {
+    lines = attempts.map(((attempt, pad, label)) => attempt_line(attempt, pad, label))
+    write_file("all", lines.flatten())
+    skipping = run_command("build all --skip-invalid{options}")
+
+    var valid = List<u8>()
+    for index, line in lines {
+      is_skipped = skipping.stderr.lines().any(message => {
+        message.starts_with("all:{index + 1}: ") and not message.ends_with("compete for one input")
+      })
+
+      if not is_skipped { valid.extend(line) }
+    }
+
+    write_file("valid", valid)
+    deleting = run_command("build valid{options}")
+    expect (skipping.exit_code, deleting.exit_code) == (0, 0)
+    expect skipping.stdout == deleting.stdout
+  })
+}
