@@ -33,7 +33,7 @@ Lists
 - A control character (U+0000 to U+001F, or U+007F to U+009F) makes any line invalid, and is refused in `--platform`. A tab in a line counts as a blank.
 - A built list keeps the tabs and direction marks inside a name. Reports and messages show them as U+FFFD.
 - Platforms are compared without case. Lines for other platforms are counted on standard error. They aren't parsed and needn't be UTF-8, so only a control character makes one invalid. A `--platform` that no line names is refused, unless no line names any.
-- Each written entry has the run's platform, if there is one.
+- Each written entry has the run's platform, if there is one. That's the one that a valid line first names, as it's spelled there, or else `--platform`.
 - `--out` can't be one of the inputs.
 
 Layouts and conflicts

@@ -17,7 +17,10 @@ pub data Event { action: Action, place: Place }
 data Slot { entry: Entry? = none, history: List<Event> = [] }
 
 pub type Catalog {
+  // Lines for any other platform are left out.
   pub readonly platform: Text?,
+  // The platform as it's spelled by the first line that names one and is applied.
+  named_platform: Text? = none,
   // It's applied to entries on their way out, so that corrections are in the lists' own terms.
   pub readonly layout: List<Swap>,
   // In the order in which the devices were first listed.
@@ -26,6 +29,9 @@ pub type Catalog {
   claim every device, slot in @slots {
     if slot.entry is some(entry) { entry.device == device }
   }
+
+// The platform that each written entry has.
+pub fn Catalog.written_platform(self) -> Text? { @named_platform else @platform }
 
 // The device's own entry, before the layout.
 pub fn Catalog.entry(self, device: Device) -> Entry? { try @slots.get(device)?.entry }
@@ -130,12 +136,15 @@ fn Catalog.add_line(edit self, line: [u8], place: Place) {
       or (change is some(asked)
         and asked is not :put(_)
         and (old self).entry(asked.device()) is none))
+  claim if fails { identical(self, old self) }
   claim every device: Device {
     identical(@entry(device), after_change((old self).entry(device), change, device))
   }
 
   bytes = sources.content(line) else return
-  if platforms.is_for(bytes, @platform) { @apply(Change.parse(sources.decode(bytes)), place) }
+  if not platforms.is_for(bytes, @platform) { return }
+  @apply(Change.parse(sources.decode(bytes)), place)
+  if @named_platform is none { @named_platform = platforms.named_in(bytes).first() }
 }
 
 // A line that has a problem changes nothing.

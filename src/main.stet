@@ -72,14 +72,13 @@ fn read_source(path: Path?) -> Source {
 
 fn listed(tallies: [Tally]) -> Text { tallies.map(tally => "{tally}").join(", ") }
 
-fn select_platform(lists: [Source], wanted: Platform?) -> Text? {
-  selection = platforms.select(lists, wanted) catch e {
+fn check_platforms(lists: [Source], wanted: Platform?) {
+  left_out = platforms.left_out(lists, wanted) catch e {
     fail Failure.bad_input("--platform has to choose one of: {listed(e.platforms)}")
   }
 
   // This is how a mistyped platform in a correction gets noticed.
-  if not selection.left_out.is_empty() { warn("padlist: left out {listed(selection.left_out)}") }
-  selection.platform
+  if not left_out.is_empty() { warn("padlist: left out {listed(left_out)}") }
 }
 
 // An invalid line here would affect every entry, so it can't be skipped.
@@ -103,7 +102,8 @@ fn load(options: Options, lists: Lists) -> Catalog {
 
   layout = read_layout(options.layout) + options.swap
   layers = lists.map(list => read_source(list.path()))
-  (catalog, problems) = merge(layers, select_platform(layers, options.platform), layout)
+  check_platforms(layers, options.platform)
+  (catalog, problems) = merge(layers, options.platform, layout)
   warn_of(problems)
   if not problems.is_empty() and not options.skip_invalid {
     count = problems.size.with_noun("invalid line", "invalid lines")
@@ -154,7 +154,7 @@ fn build(options: Options, lists: Lists, out: Path?) -> u8 {
   claim succeeds == (write_lines returned _)
   claim before write_lines(_, lines) {
     any load(_, _) returned catalog {
-      lines == catalog.entries().map(entry => entry.line(catalog.platform))
+      lines == catalog.entries().map(entry => entry.line(catalog.written_platform()))
     }
   }
 
@@ -165,7 +165,7 @@ fn build(options: Options, lists: Lists, out: Path?) -> u8 {
 
   catalog = load(options, lists)
   for line in reports.conflict_lines(catalog) { warn(line) }
-  write_lines(out, catalog.entries().map(entry => entry.line(catalog.platform)))
+  write_lines(out, catalog.entries().map(entry => entry.line(catalog.written_platform())))
   0
 }
 

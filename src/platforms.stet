@@ -14,7 +14,7 @@ fn is_one_name(text: Str) -> Bool {
 }
 
 // This doesn't decode or parse the rest, since a mistake for another platform doesn't matter.
-fn named_in(line: [u8]) -> List<Text> {
+pub fn named_in(line: [u8]) -> List<Text> {
   var names = List<Text>()
   for field in line.split(',') {
     (key, some(value)) = field.cut(':') else continue
@@ -57,21 +57,18 @@ fn tally(lists: [Source]) -> List<Tally> {
   tallies.values()
 }
 
-pub data Selection { platform: Text?, left_out: List<Tally> }
-
 // The lists name several platforms, or only others than the one that was asked for.
 pub data Unclear { platforms: List<Tally> }
 
-pub fn select(lists: [Source], wanted: Platform?) -> Selection {
+// If no platform is asked for, the lists may only name one, and so nothing is left out.
+pub fn left_out(lists: [Source], wanted: Platform?) -> List<Tally> {
   platforms = tally(lists)
   name = wanted else {
     if platforms.size > 1 { fail Unclear { platforms } }
-    return Selection { platform: platforms.first()?.name, left_out: [] }
+    return []
   }
 
-  if platforms.is_empty() { return Selection { platform: name, left_out: [] } }
-
-  chosen = platforms.first_where(each => each.name.equals_no_case_ascii(name))
-    else fail Unclear { platforms }
-  Selection { platform: chosen.name, left_out: platforms.filter(each => each != chosen) }
+  others = platforms.filter(each => not each.name.equals_no_case_ascii(name))
+  if not others.is_empty() and others.size == platforms.size { fail Unclear { platforms } }
+  others
 }

@@ -57,7 +57,7 @@ fn describe_choice(catalog: Catalog, chosen: Match) -> List<Text> {
   }
 
   for exchange in catalog.layout { lines.push("  swapped {exchange}") }
-  lines.push("  {chosen.entry.line(catalog.platform)}")
+  lines.push("  {chosen.entry.line(catalog.written_platform())}")
   for conflict in conflicts.find(chosen.entry.bindings) { lines.push("  conflict: {conflict}") }
   lines
 }
