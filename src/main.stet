@@ -54,6 +54,9 @@ fn warn(message: Str) { io.print_error(printf.replace_control_chars(message)) }
 
 fn warn_of(problems: [Problem]) {
   claim warn.calls.size == problems.size
+  claim every problem in problems {
+    any warn(message) returned _ { message == "{problem}" }
+  }
 
   for problem in problems { warn("{problem}") }
 }
