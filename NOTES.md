@@ -1,12 +1,15 @@
 # Notes
 
 ## Open questions about the spec
+- **Should amending half of a stick unbind its other half?** It does, without a warning, if the stick was bound whole. After `+ID,+leftx:b4` on `leftx:a0`, the stick can't go left. That's an exception to rule 4. The line could be refused, or the other half kept as `-leftx:-a0`, though `leftx:+a0` can't be split like that.
+- **Should a list that's empty or cut short stop a build?** It doesn't, since the format has no end mark. An empty download replaces the last list with an empty one, as an error page does under `--skip-invalid`. A last line that's cut before its `platform:Android` counts for every platform, and can replace the Linux entry. Refusing a list with no entries, or no final line break, would catch most of these.
+- **Should a mistyped platform stop a build?** With `-p Linux`, a correction for `platform:Linx` is left out and counted, and the exit code is 0. Without `-p`, if no other line names a platform, every entry is written for Linx. A fixed set of names would catch both, but would refuse a maker's own name.
 - **Which format?** SPEC.md names none, but it describes SDL's gamecontrollerdb.txt, so that's what is read and written.
 - **Which entry does a device get if only other revisions are listed?** The first of them in the list, so that building a list doesn't change the answer. The nearest revision, or the maker's own entry, would be fair answers too.
 - **What is the handheld's layout?** A sequence of swaps, which applies to every entry after the corrections.
 - **Should a conflict stop a build?** It's only a warning there, since community entries sometimes share an input on purpose. `check` fails on one.
-- **Do conditions make two entries for one device distinct?** No. The pairs `hint`, `sdk>=` and `sdk<=` are passed on without being evaluated, so of two lines that differ only in them, the later replaces the earlier.
-- **Should a reading of 0 center every stick?** Not here. A binding stretches its input's range over its control's, so `leftx:+a0` is for an axis that runs from 0 to 32767, and gives -32768 at 0. Likewise `+leftx:a0` is halfway at 0, and `+leftx:+a0~` at its end. `check` doesn't warn of these.
+- **Do conditions make two entries for one device distinct?** No. The pairs `hint`, `sdk>=` and `sdk<=` are passed on without being evaluated, so of two lines that differ only in them, the later replaces the earlier, without a warning. After lines for `sdk>=:29` and `sdk<=:28`, the built list has nothing for SDK 29, which is an exception to rule 5. Keeping both would need a way to say which one a correction is for.
+- **Should a reading of 0 center every stick?** Not here. A binding stretches its input's range over its control's, so `leftx:+a0` is for an axis that runs from 0 to 32767, and gives -32768 at 0. Likewise `+leftx:a0` is halfway at 0, and `+leftx:+a0~` at its end. `check` doesn't warn of these, though on an axis that centers at 0 they hold the stick over.
 - **What if the disk fails after the new list has replaced the old?** Rule 6 can't be kept then, since putting the old list back needs that disk too. If a save's last sync fails, the whole new list stays, and the build exits with 3 and says that it's in place.
 
 ## Rules that must always hold
@@ -27,7 +30,7 @@ Matching
 Lists
 - A written list has no comments, blanks, empty pairs or repeated bindings. Entries are in the order in which their devices were first listed, and bindings in the order given, with an amendment's last.
 - A control may have several bindings. An amendment that names it replaces them all.
-- An amendment to half of a stick's axis keeps a binding of the other half, and replaces a binding of the whole axis, which leaves the other half unbound.
+- An amendment to half of a stick's axis keeps a binding of the other half, and replaces a binding of the whole axis.
 - Amending or removing an entry that isn't there is an invalid line. A correction never falls back to another revision.
 - An unknown control is an invalid line, and so is text that isn't UTF-8, outside a comment. The pairs `type` and `face` are passed on as they are.
 - A control character (U+0000 to U+001F, or U+007F to U+009F) makes any line invalid, and is refused in `--platform`. A tab in a line counts as a blank.
@@ -39,9 +42,11 @@ Lists
 Layouts and conflicts
 - A stick's axis can be swapped only with another, and a button or a trigger with any other button or trigger. An invalid layout always stops the run.
 - Two bindings compete if they use one button, a common direction of one hat, or overlapping parts of one axis, even for the same control. Inverting makes no difference.
+- A conflict is shown at the last line that changed its entry, and names the controls as they are after the layout. A correction names them as they are before it.
 
 Translating
 - An input that a sample leaves out moves nothing. That differs from reading 0, which is halfway for a trigger on a whole axis.
 - An axis or a half presses a button from halfway through its range. A reading of 0 is in both halves, and a half moves nothing when the reading is in the other one.
 - Of a control's bindings, the first that isn't at rest gives its value.
+- Samples are translated once their input has ended, and not as they arrive.
 - An invalid sample is reported, the others are still translated, and the exit code is 2.
