@@ -57,6 +57,113 @@ test "invalid lines are all reported, and stop the build unless they're skipped"
   })
 }
 
+const cut_short = "download: the base doesn't end with a line break, so it may be cut short\n"
+const no_entries = "download: the base has no entries\n"
+const unusable = "padlist: stopped by an unusable base\n"
+
+// The build is refused whether it prints or saves, and even with --skip-invalid.
+fn expect_refusal(arguments: Str, stderr: Str) {
+  expect run_command("build {arguments} --skip-invalid") == refused(stderr)
+  expect run_command("build {arguments} --skip-invalid -o out") == refused(stderr)
+  expect read_file("out") == "last list\n"
+}
+
+test "an empty download or an error page doesn't replace the last list" with scenarios {
+  (download, problems) = each(
+    ("", ""),
+    ("# Community list\n", ""),
+    ("{pad},Pad,a:b0\n-{pad}\n", ""),
+    (
+      "<html>503 Service Unavailable</html>\n",
+      "download:1: expected a device identifier, a name and bindings\n",
+    ),
+  )
+  with_tool(() => {
+    write_file("download", download)
+    expect_refusal(each("download", "download fixes"), "{no_entries}{problems}{unusable}")
+  })
+}
+
+test "a download that's cut in an Android line doesn't replace the Linux entry" with scenarios {
+  with_tool(() => {
+    linux = "{pad},Pad,a:b0,leftx:a0,lefty:a1~,platform:Linux,\n"
+    write_file("download", "{linux}{pad},Android Pad,a:b1,leftx:a0")
+    expect_refusal("download fixes -p Linux", "{cut_short}{unusable}")
+  })
+}
+
+test "a base that has no entries and no line break is refused for the line break" with scenarios {
+  download = each("# Community li", " ", "\u{feff}")
+  with_tool(() => {
+    write_file("download", download)
+    expect_refusal("download fixes", "{cut_short}{unusable}")
+  })
+}
+
+test "the base itself needs an entry for the run's platform" with scenarios {
+  with_tool(() => {
+    write_file("download", "{pad},Pad,a:b0,platform:Windows,\n")
+    write_file("own", "{stick},Handheld,a:b1,platform:Linux,\n")
+    expect_refusal(
+      "download own -p Linux",
+      """
+        download: the base has no entries for Linux
+        padlist: left out Windows (1 line)
+        {unusable}
+        """,
+    )
+  })
+}
+
+test "an unusable base is reported even if something else stops the build" with scenarios {
+  with_tool(() => {
+    write_file("download", "{pad},Pad,a:b0\n{stick},Stick,lef")
+    expect run_command("build download") == refused("""
+      {cut_short}download:2: `lef` isn't a pair such as a:b0
+      padlist: stopped by 1 invalid line (see --skip-invalid)
+
+      """)
+
+    write_file("download", "{pad},Pad,a:b0,platform:Windows,\n")
+    expect run_command("build download -p Linux") == refused("""
+      download: the base has no entries for Linux
+      padlist: --platform has to choose one of: Windows (1 line)
+
+      """)
+  })
+}
+
+test "corrections that remove every entry don't replace the last list" with scenarios {
+  with_tool(() => {
+    write_file("patch", "-{pad}\n-{stick}\n")
+    expect_refusal("community patch", "padlist: the list to be written has no entries\n")
+  })
+}
+
+test "a later list may be empty or lack its last line break" with scenarios {
+  with_tool(() => {
+    write_file("empty", "")
+    write_file("patch", fixes.trim())
+    expect run_command("build community empty patch") == CommandResult { stdout: merged }
+  })
+}
+
+test "only a build refuses a base" with scenarios {
+  with_tool(() => {
+    write_file("empty", "")
+    nothing = CommandResult { exit_code: 1, stdout: "{pad} receives no entry\n" }
+    expect run_command("check empty") == CommandResult {}
+    expect run_command("explain {pad} empty empty") == nothing
+    expect run_command("translate {pad} empty") == nothing
+
+    write_file("cut", fixes.trim())
+    for command in ["check", "explain {pad}", "translate {pad}"] {
+      ended = run_command("{command} cut")
+      expect (ended.exit_code, ended.stderr) == (0, "")
+    }
+  })
+}
+
 test "a list is built for one platform" with scenarios {
   with_tool(() => {
     write_file(
