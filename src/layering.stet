@@ -44,6 +44,12 @@ pub spec fn after_lists(lists: [Source], platform: Text?, device: Device) -> Ent
   after_lines(lists[..lists.size - 1], last.lines, platform, device)
 }
 
+// The first list is the base.
+pub spec fn base_has_an_entry(lists: [Source], platform: Text?) -> Bool {
+  not lists.is_empty()
+    and any device: Device { after_lists(lists[..1], platform, device) is not none }
+}
+
 pub spec fn is_unreadable(line: [u8], platform: Text?) -> Bool {
   opaque
   bytes = (sources.content(line) catch _ { return true }) else return false

@@ -5,6 +5,7 @@ import printf
 import ./catalog { Catalog, merge }
 import ./conflicts
 import ./devices { Device }
+import ./layering { base_has_an_entry }
 import ./layouts { Swap }
 import ./platforms { Platform, Tally }
 import ./reports
@@ -159,6 +160,12 @@ fn build(options: Options, lists: Lists, out: Path?) -> u8 {
     any load(_, _) returned catalog {
       lines == catalog.entries().map(entry => entry.line(catalog.written_platform()))
     }
+  }
+
+  // The list is never empty, and never comes from a base that gave no device an entry.
+  claim before write_lines(_, lines) { not lines.is_empty() }
+  claim before write_lines(_, _) {
+    any merge(layers, platform, _) returned _ { base_has_an_entry(layers, platform) }
   }
 
   if out is some(path) {

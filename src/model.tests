@@ -261,6 +261,44 @@ test "matches a plain model" (
   })
 }
 
+test "a download is built only if it ends with a line and has an entry of its own" (
+  community: List<Line>,
+  fixes: List<Line>,
+  position: u16,
+) with scenarios {
+  lines = community.map(line => concat([line_text(line)]))
+  whole = lines.flatten()
+  size = each(whole.size, Int(position) % (whole.size + 1))
+  download = whole[..size]
+  arrived = community[..download.count(byte => byte == '\n')]
+  (base_rows, _) = layered([("community", copy arrived)])
+  (rows, _) = layered([("community", copy arrived), ("fixes", fixes)])
+  refusal: Str? = if size != lines[..arrived.size].sum(line => line.size) {
+    "community: the base doesn't end with a line break"
+  } else if base_rows.is_empty() {
+    "community: the base has no entries"
+  } else if rows.is_empty() {
+    "the list to be written has no entries"
+  } else {
+    none
+  }
+
+  scenarios.run(main.main, autostart: false, () => {
+    write_file("community", download)
+    write_file("fixes", fixes.map(line_text).join(""))
+    write_file("linux", "xinput,Pad,platform:Linux\n-xinput\n")
+    write_file("out", "last list\n")
+    built = run_command("build community fixes linux -p Linux --skip-invalid -o out")
+    if refusal is some(message) {
+      expect (built.exit_code, read_file("out")) == (2, "last list\n")
+      expect built.stderr.contains(message)
+    } else {
+      expect (built.exit_code, read_file("out"))
+        == (0, rows.map(row => "{row_text(row, [])}\n").join(""))
+    }
+  })
+}
+
 // A control character is refused in a line for any platform. Some of them start with 0xc2.
 type Printable = u8 where it >= 0x20 and it != 0x7f and it != 0xc2
 
