@@ -2,7 +2,6 @@
 
 ## Open questions about the spec
 - **Should amending half of a stick unbind its other half?** It does, without a warning, if the stick was bound whole. After `+ID,+leftx:b4` on `leftx:a0`, the stick can't go left. That's an exception to rule 4. The line could be refused, or the other half kept as `-leftx:-a0`, though `leftx:+a0` can't be split like that.
-- **Should a list that's empty or cut short stop a build?** It doesn't, since the format has no end mark. An empty download replaces the last list with an empty one, as an error page does under `--skip-invalid`. A last line that's cut before its `platform:Android` counts for every platform, and can replace the Linux entry. Refusing a list with no entries, or no final line break, would catch most of these.
 - **Should a mistyped platform stop a build?** With `-p Linux`, a correction for `platform:Linx` is left out and counted, and the exit code is 0. Without `-p`, if no other line names a platform, every entry is written for Linx. A fixed set of names would catch both, but would refuse a maker's own name.
 - **Which format?** SPEC.md names none, but it describes SDL's gamecontrollerdb.txt, so that's what is read and written.
 - **Which entry does a device get if only other revisions are listed?** The first of them in the list, so that building a list doesn't change the answer. The nearest revision, or the maker's own entry, would be fair answers too.
@@ -20,6 +19,7 @@
 5. The written list means what its sources meant: read again, it gives every device the same entry.
 6. A line that can't be understood is never dropped silently, and a failed build leaves the last list as it was.
 7. A translated reading stays in its control's range, and a centered stick stays centered. That covers a whole stick on a whole axis, inverted or not (`leftx:a0~`), half of a stick on either half of an axis that isn't inverted (`+leftx:-a0`), a stick or a half on a button or a hat, and any mix of those. Every other binding of an axis moves the stick when it reads 0.
+8. A build that succeeds never writes an empty list, and a refused one prints no list and leaves the last as it was.
 
 ## Other rules
 Matching
@@ -38,6 +38,10 @@ Lists
 - Platforms are compared without case. Lines for other platforms are counted on standard error. They aren't parsed and needn't be UTF-8, so only a control character makes one invalid. A `--platform` that no line names is refused, unless no line names any.
 - Each written entry has the run's platform, if there is one. That's the one that a valid line first names, as it's spelled there, or else `--platform`.
 - `--out` can't be one of the inputs.
+
+The base
+- Only LF or CR LF counts as its last line break. A base that has just a byte-order mark isn't empty.
+- What's wrong with it is reported first, even if invalid lines or the choice of platform stop the build too.
 
 Layouts and conflicts
 - A stick's axis can be swapped only with another, and a button or a trigger with any other button or trigger. An invalid layout always stops the run.

@@ -4,7 +4,8 @@ import ./devices { Device }
 import ./entries { Entry }
 import ./layouts { Swap }
 import ./layering {
-  after_change, after_lines, after_lists, change_in, is_invalid, is_reported, is_unreadable,
+  after_change, after_lines, after_lists, base_has_an_entry, change_in, is_invalid, is_reported,
+  is_unreadable,
 }
 import ./matching { Match, suits }
 import ./platforms
@@ -23,6 +24,8 @@ pub type Catalog {
   named_platform: Text? = none,
   // It's applied to entries on their way out, so that corrections are in the lists' own terms.
   pub readonly layout: List<Swap>,
+  // Whether the first list, by itself, left any device with an entry.
+  pub readonly base_has_entries: Bool = false,
   // In the order in which the devices were first listed.
   slots: Map<Device, Slot> = Map(),
 }
@@ -35,6 +38,14 @@ pub fn Catalog.written_platform(self) -> Text? { @named_platform else @platform 
 
 // The device's own entry, before the layout.
 pub fn Catalog.entry(self, device: Device) -> Entry? { try @slots.get(device)?.entry }
+
+fn Catalog.end_base(edit self) {
+  claim @base_has_entries == any device: Device { @entry(device) is not none }
+  claim @platform == old @platform and @layout == old @layout
+  claim every device: Device { identical(@entry(device), (old self).entry(device)) }
+
+  @base_has_entries = @slots.any((_, slot) => slot.entry is not none)
+}
 
 // A correction to an entry that isn't there fails, since its identifier is probably mistyped.
 fn Catalog.apply(edit self, change: Change, place: Place) {
@@ -154,6 +165,7 @@ pub fn merge(
   layout: [Swap] = [],
 ) -> (Catalog, List<Problem>) {
   claim result.0.platform == platform and result.0.layout == layout
+  claim result.0.base_has_entries == base_has_an_entry(lists, platform)
   claim every device: Device {
     identical(result.0.entry(device), after_lists(lists, platform, device))
   }
@@ -170,11 +182,30 @@ pub fn merge(
   }
 
   var catalog = Catalog { platform, layout }, problems = List<Problem>()
-  for list in lists {
+  for n, list in lists {
+    invariant catalog.base_has_entries == (n > 0 and base_has_an_entry(lists, platform))
+    invariant every device: Device {
+      identical(catalog.entry(device), after_lists(lists[..n], platform, device))
+    }
+
     for index, line in list.lines {
+      invariant catalog.base_has_entries == (n > 0 and base_has_an_entry(lists, platform))
+      invariant every device: Device {
+        identical(
+          catalog.entry(device),
+          after_lines(lists[..n], list.lines[..index], platform, device),
+        )
+      }
+
       place = list.place(index)
       catalog.add_line(line, place) catch e { problems.push(Problem { place, reason: e.reason }) }
     }
+
+    prove every device: Device {
+      identical(catalog.entry(device), after_lists(lists[..n + 1], platform, device))
+    }
+
+    if n == 0 { catalog.end_base() }
   }
 
   (catalog, problems)

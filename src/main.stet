@@ -2,6 +2,7 @@
 import cli
 import io
 import printf
+import system
 import ./catalog { Catalog, merge }
 import ./conflicts
 import ./devices { Device }
@@ -44,9 +45,10 @@ Options is cli.Cli {
 Build is cli.Cli { out as "-o --out FILE" }
 Translate is cli.Cli { samples as "--samples FILE" }
 
-// A file is only changed by the call that saves all or nothing, and only once the lists are loaded.
+// A file is only changed by the call that saves all or nothing, and only once the lists are loaded
+// and their base is checked.
 claim never uses files except [files.read, io.save_or_print]
-claim before io.save_or_print(out, _) { out is none or load returned _ }
+claim before io.save_or_print(out, _) { out is none or load(needs_base: true) returned _ }
 
 type Failure = bad_input(Text) | write_failed(Text)
 
@@ -65,8 +67,12 @@ fn warn_of(problems: [Problem]) {
 // Reads standard input if there's no path.
 fn read_source(path: Path?) -> Source {
   {
-    reader = io.reader_or_stdin(path)
-    var source = Source { name: reader.name, lines: [] }
+    var reader = io.reader_or_stdin(path)
+
+    // The lines come without their endings, so look at the last byte first.
+    _ = reader.fill(system.no_limit)
+    ends_mid_line = reader.buffered().last() is some(byte) and byte != '\n'
+    var source = Source { name: reader.name, lines: [], ends_mid_line }
     reader.each_line(line => source.lines.push(line))
     source
   } catch e {
@@ -94,7 +100,20 @@ fn read_layout(file: cli.File?) -> List<Swap> {
   swaps
 }
 
-fn load(options: Options, lists: Lists) -> Catalog {
+// The format has no end mark, so these are the only signs that the base's download failed.
+fn flaw_in_base(base: Source, catalog: Catalog) -> Text? {
+  claim (result is none) == (not base.ends_mid_line and catalog.base_has_entries)
+
+  if base.ends_mid_line {
+    return "{base.name}: the base doesn't end with a line break, so it may be cut short"
+  }
+
+  if catalog.base_has_entries { return none }
+  platform = catalog.platform else return "{base.name}: the base has no entries"
+  "{base.name}: the base has no entries for {platform}"
+}
+
+fn load(options: Options, lists: Lists, needs_base: Bool = false) -> Catalog {
   // An invalid line is always reported, and stops the run unless it's to be skipped.
   claim if succeeds {
     any merge(_, _, _) returned merged {
@@ -104,16 +123,28 @@ fn load(options: Options, lists: Lists) -> Catalog {
     }
   }
 
+  claim if succeeds and needs_base {
+    any merge(layers, platform, _) returned _ {
+      base_has_an_entry(layers, platform) and not layers[0].ends_mid_line
+    }
+  }
+
   layout = read_layout(options.layout) + options.swap
   layers = lists.map(list => read_source(list.path()))
-  check_platforms(layers, options.platform)
   (catalog, problems) = merge(layers, options.platform, layout)
+
+  // This is reported first, since it may be the cause of whatever else stops the run.
+  flaw = if needs_base { flaw_in_base(layers[0], catalog) } else { none }
+  if flaw is some(message) { warn(message) }
+
+  check_platforms(layers, options.platform)
   warn_of(problems)
   if not problems.is_empty() and not options.skip_invalid {
     count = problems.size.with_noun("invalid line", "invalid lines")
     fail Failure.bad_input("stopped by {count} (see --skip-invalid)")
   }
 
+  if flaw is not none { fail Failure.bad_input("stopped by an unusable base") }
   catalog
 }
 
@@ -157,7 +188,7 @@ fn refuse_to_overwrite(inputs: [cli.File], out: Path) {
 fn build(options: Options, lists: Lists, out: Path?) -> u8 {
   claim succeeds == (write_lines returned _)
   claim before write_lines(_, lines) {
-    any load(_, _) returned catalog {
+    any load(_, _, _) returned catalog {
       lines == catalog.entries().map(entry => entry.line(catalog.written_platform()))
     }
   }
@@ -173,9 +204,14 @@ fn build(options: Options, lists: Lists, out: Path?) -> u8 {
     if options.layout is some(layout) { refuse_to_overwrite([layout], path) }
   }
 
-  catalog = load(options, lists)
+  catalog = load(options, lists, needs_base: true)
   for line in reports.conflict_lines(catalog) { warn(line) }
-  write_lines(out, catalog.entries().map(entry => entry.line(catalog.written_platform())))
+  lines = catalog.entries().map(entry => entry.line(catalog.written_platform()))
+  if lines.is_empty() {
+    fail Failure.bad_input("the list to be written has no entries")
+  }
+
+  write_lines(out, lines)
   0
 }
 

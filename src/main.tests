@@ -172,6 +172,7 @@ test "a list is built for one platform" with scenarios {
         {pad},Pad,a:b0,platform:Linux,
         {pad},Pad,a:b7,oops,platform:Mac OS X,
         {stick},Stick,platform:linux,a:b2,
+
         """,
     )
     write_file("patch", "+{pad},b:b1\n-{stick},platform:Mac OS X\n")
@@ -182,7 +183,8 @@ test "a list is built for one platform" with scenarios {
 
     choose = "padlist: --platform has to choose one of: Linux (2 lines), Mac OS X (1 line)\n"
     expect run_command("build all") == refused(choose)
-    expect run_command("build all -p Linx") == refused(choose)
+    expect run_command("build all -p Linx")
+      == refused("all: the base has no entries for Linx\n{choose}")
     expect run_command("build fixes -p Linux,a:b0").exit_code == 2
   })
 }
@@ -197,6 +199,7 @@ test "a name in Latin-1 only matters on its own platform" with scenarios {
     }
 
     expect run_command("build all -p Windows") == refused("""
+      all: the base has no entries for Windows
       padlist: left out Linux (1 line)
       all:2: the line isn't UTF-8
       padlist: stopped by 1 invalid line (see --skip-invalid)
@@ -244,7 +247,8 @@ test "a control character never reaches a built list" with scenarios {
   control = each("\u{1b}", "\u{7f}", "\u{9b}")
   with_tool(() => {
     write_file("sly", "{pad},Pad{control}2J,a:b0\n{stick},Stick,hint:{control}\n")
-    expect run_command("build sly --skip-invalid") == CommandResult {
+    expect run_command("build fixes sly --skip-invalid") == CommandResult {
+      stdout: fixes,
       stderr: "sly:1: the line has a control character\nsly:2: the line has a control character\n",
     }
 

@@ -217,23 +217,28 @@ test "matches a plain model" (
   (rows, invalid) = layered([("community", community), ("fixes", fixes)])
   layout = in_file + in_options
   scenarios.run(main.main, autostart: false, () => {
-    // This makes sure that some line is for Linux.
-    write_file("linux", "xinput,Pad,platform:Linux\n-xinput\n")
+    // These make sure that the base has an entry for Linux, and then take it out again.
+    write_file("base", "xinput,Pad,platform:Linux\n")
+    write_file("undo", "-xinput\n")
     write_file("community", community.map(line_text).join(""))
     write_file("fixes", fixes.map(line_text).join(""))
     write_file("layout", in_file.map(each => "swap {each.first} {each.second}\n").join(""))
     swaps = in_options.map(each => " --swap {each.first}={each.second}").join("")
-    strict = "linux community fixes -p Linux --layout layout{swaps}"
+    strict = "base undo community fixes -p Linux --layout layout{swaps}"
     inputs = "{strict} --skip-invalid"
 
     built = run_command("build {inputs}")
-    expect built.exit_code == 0
+    expect built.exit_code == if rows.is_empty() { 2 } else { 0 }
     expect built.stdout == rows.map(row => "{row_text(row, layout)}\n").join("")
 
     write_file("out", "last list\n")
     saved = run_command("build {strict} -o out")
     expect (saved.exit_code, read_file("out"))
-      == if invalid.is_empty() { (0, built.stdout) } else { (2, "last list\n") }
+      == if invalid.is_empty() and not rows.is_empty() {
+        (0, built.stdout)
+      } else {
+        (2, "last list\n")
+      }
 
     checked = run_command("check {inputs}")
     conflicts = expected_conflicts(rows, layout)
@@ -326,7 +331,7 @@ test "a line for another platform is counted once, whatever else it holds" (
       ",platform:Windows",
       after.flat_map(scrap_bytes),
     ])
-    write_file("list", concat(["xinput,Pad,platform:Windows\n", own, foreign]))
+    write_file("list", concat(["xinput,Pad,platform:Windows\n", own, foreign, "\n"]))
     built = run_command("build list -p Linux")
     drawn = (before + after).filter(scrap => scrap is :bytes(_)).flat_map(scrap_bytes)
     if not drawn.contains("platform") {
@@ -361,6 +366,13 @@ test "skipping the invalid lines builds the same list as deleting them" (
   attempts: List<(Attempt, Pad, Label)>,
 ) with scenarios {
   options = each("", " -p linux")
+  var listed = Set<Pad>()
+  for (attempt, pad, _) in attempts {
+    if attempt == :put { listed.add(pad) }
+    if attempt == :remove { listed.swap_remove(pad) }
+  }
+
+  exit_code: u8 = if listed.is_empty() { 2 } else { 0 }
   scenarios.run(main.main, autostart: false, () => {
     lines = attempts.map(((attempt, pad, label)) => attempt_line(attempt, pad, label))
     write_file("all", lines.flatten())
@@ -377,7 +389,7 @@ test "skipping the invalid lines builds the same list as deleting them" (
 
     write_file("valid", valid)
     deleting = run_command("build valid{options}")
-    expect (skipping.exit_code, deleting.exit_code) == (0, 0)
+    expect (skipping.exit_code, deleting.exit_code) == (exit_code, exit_code)
     expect skipping.stdout == deleting.stdout
   })
 }

@@ -1,6 +1,11 @@
 // The lines of an input file, and what's wrong with them.
 
-pub data Source { name: Text, lines: List<List<u8>> }
+pub data Source {
+  name: Text,
+  lines: List<List<u8>>,
+  // The file isn't empty, and doesn't end with a line break.
+  ends_mid_line: Bool = false,
+}
 
 pub data Place { file: Text, line_number: Int }
 

@@ -28,6 +28,11 @@ diff expected built
 cat in | expect_exit 0 "$PROGRAM" build /dev/stdin
 diff expected out
 
+# So can one that's cut short, which leaves the last list alone.
+head -c 41 expected | expect_exit 2 "$PROGRAM" build /dev/stdin -o built
+expect_text err 'line break'
+diff expected built
+
 expect_exit 2 "$PROGRAM" build missing
 expect_text err 'no such file or folder'
 
