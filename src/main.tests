@@ -225,6 +225,43 @@ test "a line that's skipped doesn't give the list its platform" with scenarios {
   })
 }
 
+const sticks = "{pad},Pad,a:b0,leftx:a0,lefty:a1~,platform:Linux,\n"
+
+test "correcting half of a whole stick stops every command" with scenarios {
+  command = each("build -o out", "check", "explain {pad}", "translate {pad}")
+  with_tool(() => {
+    write_file("sticks", sticks)
+    write_file("patch", "+{pad},+leftx:b4\n")
+    expect run_command("{command} sticks patch") == refused("""
+      patch:1: `leftx:a0` binds the whole axis. Name both halves, or add `leftx:` to unbind it
+      padlist: stopped by 1 invalid line (see --skip-invalid)
+
+      """)
+    expect read_file("out") == "last list\n"
+  })
+}
+
+test "no pair is applied from a skipped line that unbinds half of a whole stick" with scenarios {
+  with_tool(() => {
+    write_file("sticks", sticks)
+    write_file("patch", "+{pad},b:b1,-lefty:\n")
+    expect run_command("build sticks patch --skip-invalid") == CommandResult {
+      stdout: sticks,
+      stderr: "patch:1: `lefty:a1~` binds the whole axis. Name both halves, or add `lefty:` to unbind it\n",
+    }
+  })
+}
+
+test "a line that names both halves or the whole axis can split a stick" with scenarios {
+  with_tool(() => {
+    write_file("sticks", sticks)
+    write_file("patch", "+{pad},+leftx:b4,-leftx:-a0\n+{pad},+lefty:b5,lefty:\n+{pad},-lefty:b6")
+    expect run_command("build sticks patch") == CommandResult {
+      stdout: "{pad},Pad,a:b0,+leftx:b4,-leftx:-a0,+lefty:b5,-lefty:b6,platform:Linux,\n",
+    }
+  })
+}
+
 test "conflicts fail a check, and are warnings in a build" with scenarios {
   with_tool(() => {
     expect run_command("check community") == CommandResult {}
