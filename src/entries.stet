@@ -53,6 +53,16 @@ pub fn Entry.amended(self, amendment: Amendment) -> Entry {
     }
   }
 
+  // So does each direction of a stick that it doesn't name, however that direction was bound.
+  claim every binding in @bindings {
+    every side: Target {
+      if binding.target.overlaps(side)
+          and not amendment.targets.any(target => target.overlaps(side)) {
+        result.bindings.has(binding)
+      }
+    }
+  }
+
   // Nothing is made up, and nothing old is left on a target that it names.
   claim every binding in result.bindings {
     amendment.bindings.has(binding)
