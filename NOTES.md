@@ -1,7 +1,6 @@
 # Notes
 
 ## Open questions about the spec
-- **Should amending half of a stick unbind its other half?** It does, without a warning, if the stick was bound whole. After `+ID,+leftx:b4` on `leftx:a0`, the stick can't go left. That's an exception to rule 4. The line could be refused, or the other half kept as `-leftx:-a0`, though `leftx:+a0` can't be split like that.
 - **Should a mistyped platform stop a build?** With `-p Linux`, a correction for `platform:Linx` is left out and counted, and the exit code is 0. Without `-p`, if no other line names a platform, every entry is written for Linx. A fixed set of names would catch both, but would refuse a maker's own name.
 - **Which format?** SPEC.md names none, but it describes SDL's gamecontrollerdb.txt, so that's what is read and written.
 - **Which entry does a device get if only other revisions are listed?** The first of them in the list, so that building a list doesn't change the answer. The nearest revision, or the maker's own entry, would be fair answers too.
@@ -15,7 +14,7 @@
 1. An exact device match always beats a match that ignores the revision, and no device gets another model's entry.
 2. Opposite halves of one axis never count as a conflict, and no two bindings that do compete go unreported.
 3. Applying the same button swap twice restores the original bindings exactly, and a swap never loses a binding.
-4. The maker's correction wins over the community's line, as any later line does over an earlier one, and changes nothing that it doesn't name.
+4. The maker's correction wins over the community's line, as any later line does over an earlier one, and changes nothing that it doesn't name, including the other half of a stick.
 5. The written list means what its sources meant: read again, it gives every device the same entry.
 6. A line that can't be understood is never dropped silently, and a failed build leaves the last list as it was.
 7. A translated reading stays in its control's range, and a centered stick stays centered. That covers a whole stick on a whole axis, inverted or not (`leftx:a0~`), half of a stick on either half of an axis that isn't inverted (`+leftx:-a0`), a stick or a half on a button or a hat, and any mix of those. Every other binding of an axis moves the stick when it reads 0.
@@ -30,7 +29,7 @@ Matching
 Lists
 - A written list has no comments, blanks, empty pairs or repeated bindings. Entries are in the order in which their devices were first listed, and bindings in the order given, with an amendment's last.
 - A control may have several bindings. An amendment that names it replaces them all.
-- An amendment to half of a stick's axis keeps a binding of the other half, and replaces a binding of the whole axis.
+- An amendment to half of a stick's axis keeps a binding of the other half. One that names both halves replaces a binding of the whole axis.
 - Amending or removing an entry that isn't there is an invalid line. A correction never falls back to another revision.
 - An unknown control is an invalid line, and so is text that isn't UTF-8, outside a comment. The pairs `type` and `face` are passed on as they are.
 - A control character (U+0000 to U+001F, or U+007F to U+009F) makes any line invalid, and is refused in `--platform`. A tab in a line counts as a blank.

@@ -4,8 +4,8 @@ import ./devices { Device }
 import ./entries { Entry }
 import ./layouts { Swap }
 import ./layering {
-  after_change, after_lines, after_lists, base_has_an_entry, change_in, is_invalid, is_reported,
-  is_unreadable,
+  after_change, after_lines, after_lists, base_has_an_entry, change_in, is_invalid, is_refused,
+  is_reported, is_unreadable,
 }
 import ./matching { Match, suits }
 import ./platforms
@@ -50,12 +50,12 @@ fn Catalog.end_base(edit self) {
 // A correction to an entry that isn't there fails, since its identifier is probably mistyped.
 fn Catalog.apply(edit self, change: Change, place: Place) {
   spec before = (old self).entry(change.device())
-  claim fails == (change is not :put(_) and before is none)
+  claim fails == is_refused(change, before)
   claim if fails { identical(self, old self) }
   claim @platform == old @platform and @layout == old @layout
   claim if change is :put(entry) { identical(@entry(entry.device), entry) }
   claim if change is :remove(device) { @entry(device) is none }
-  claim if change is :amend(amendment) and before is some(entry) {
+  claim if succeeds and change is :amend(amendment) and before is some(entry) {
     identical(@entry(amendment.device), entry.amended(amendment))
   }
 
@@ -144,9 +144,7 @@ fn Catalog.add_line(edit self, line: [u8], place: Place) {
   claim @platform == old @platform and @layout == old @layout
   claim fails
     == (is_unreadable(line, old @platform)
-      or (change is some(asked)
-        and asked is not :put(_)
-        and (old self).entry(asked.device()) is none))
+      or (change is some(asked) and is_refused(asked, (old self).entry(asked.device()))))
   claim if fails { identical(self, old self) }
   claim every device: Device {
     identical(@entry(device), after_change((old self).entry(device), change, device))

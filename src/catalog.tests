@@ -17,11 +17,28 @@ test "an amendment changes only what it names" {
     ("b:,y:", "Pad,a:b0,a:b9,leftx:a0,+lefty:b2,-lefty:b3,type:old,"),
     ("lefty:a1~", "Pad,a:b0,a:b9,b:b1,leftx:a0,lefty:a1~,type:old,"),
     ("-lefty:b4", "Pad,a:b0,a:b9,b:b1,leftx:a0,+lefty:b2,-lefty:b4,type:old,"),
-    ("+leftx:b4", "Pad,a:b0,a:b9,b:b1,+lefty:b2,-lefty:b3,+leftx:b4,type:old,"),
+    ("+leftx:b4,-leftx:", "Pad,a:b0,a:b9,b:b1,+lefty:b2,-lefty:b3,+leftx:b4,type:old,"),
+    ("+leftx:b4,leftx:a2", "Pad,a:b0,a:b9,b:b1,+lefty:b2,-lefty:b3,+leftx:b4,leftx:a2,type:old,"),
+    ("+rightx:b4", "Pad,a:b0,a:b9,b:b1,leftx:a0,+lefty:b2,-lefty:b3,+rightx:b4,type:old,"),
     ("name:New,type:,face:abxy", "New,a:b0,a:b9,b:b1,leftx:a0,+lefty:b2,-lefty:b3,face:abxy,"),
   )
   entry = "{pad},Pad,a:b0,a:b9,b:b1,leftx:a0,+lefty:b2,-lefty:b3,type:old"
   expect merged([entry, "+{pad},{pairs}"]) == ["{pad},{expected}"]
+}
+
+test "an amendment to half of a whole stick is a problem, which shows all that's in the way" {
+  (pairs, in_the_way, cure) = each(
+    ("+leftx:b4", "leftx:a0,leftx:a2~", "leftx:"),
+    ("+leftx:b4,+leftx:b5,lefty:", "leftx:a0,leftx:a2~", "leftx:"),
+    ("name:New,-lefty:", "lefty:a1", "lefty:"),
+    ("+leftx:b4,-lefty:b5", "leftx:a0,leftx:a2~,lefty:a1", "leftx:,lefty:"),
+  )
+  entry = "{pad},Pad,leftx:a0,leftx:a2~,lefty:a1,+lefty:b2,"
+  expect merged([entry, "+{pad},{pairs}"]) == [
+    entry,
+    "list:2: `{in_the_way}` binds the whole axis. Name both halves, or add `{cure}` to unbind it",
+  ]
+  expect merged([entry, "+{pad},{pairs},{cure}"]).size == 1
 }
 
 test "a removal leaves other revisions, and an entry that comes back has its old place" {

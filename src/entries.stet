@@ -1,6 +1,7 @@
 // A device's entry, and how a correction changes it.
 import ./bindings { Binding, Target }
 import ./devices { Device }
+import ./sources { Invalid }
 
 pub data Entry {
   device: Device,
@@ -33,6 +34,28 @@ fn Amendment.replaces(self, binding: Binding) -> Bool {
   @targets.any(target => target.overlaps(binding.target))
 }
 
+// Whether the target is a whole axis, of which the line names just one half.
+fn Amendment.names_half_of(self, target: Target) -> Bool {
+  if target.part != :whole or @targets.has(target) { return false }
+  @targets.any(named => named.control == target.control and named.part == :positive)
+    != @targets.any(named => named.control == target.control and named.part == :negative)
+}
+
+fn how_to_split(in_the_way: [Binding]) -> Text {
+  shown = in_the_way.map(binding => "{binding}").join(",")
+  unbinding = Set.of(in_the_way.map(binding => "{binding.target}:")).keys().join(",")
+  "`{shown}` binds the whole axis. Name both halves, or add `{unbinding}` to unbind it"
+}
+
+// It names one half of an axis that the entry binds whole, and no other part of that axis.
+pub spec fn splits_a_stick(amendment: Amendment, entry: Entry) -> Bool {
+  any half in amendment.targets {
+    half.part != :whole
+      and entry.bindings.any(binding => binding.target == Target { control: half.control })
+      and amendment.targets.all(other => other.control != half.control or other == half)
+  }
+}
+
 // Naming a control names all of it, but naming half of a stick leaves out the other half.
 spec fn is_named(old_target: Target, amendment: Amendment) -> Bool {
   amendment.targets.any(target => {
@@ -41,43 +64,60 @@ spec fn is_named(old_target: Target, amendment: Amendment) -> Bool {
   })
 }
 
+// Fails if it would take away a half of a stick that it doesn't name.
 pub fn Entry.amended(self, amendment: Amendment) -> Entry {
-  claim result.device == @device
-  claim result.name == (amendment.name else @name)
-  claim every binding in amendment.bindings { result.bindings.has(binding) }
-
-  // A control that the amendment doesn't name keeps its bindings.
-  claim every binding in @bindings {
-    if amendment.targets.all(target => target.control != binding.target.control) {
-      result.bindings.has(binding)
-    }
+  claim fails == splits_a_stick(amendment, self)
+  claim if succeeds { result.device == @device }
+  claim if succeeds { result.name == (amendment.name else @name) }
+  claim if succeeds {
+    every binding in amendment.bindings { result.bindings.has(binding) }
   }
 
-  // So does each direction of a stick that it doesn't name, however that direction was bound.
-  claim every binding in @bindings {
-    every side: Target {
-      if binding.target.overlaps(side)
-          and not amendment.targets.any(target => target.overlaps(side)) {
+  // A control that the amendment doesn't name keeps its bindings.
+  claim if succeeds {
+    every binding in @bindings {
+      if amendment.targets.all(target => target.control != binding.target.control) {
         result.bindings.has(binding)
       }
     }
   }
 
+  // So does each direction of a stick that it doesn't name, however that direction was bound.
+  claim if succeeds {
+    every binding in @bindings {
+      every side: Target {
+        if binding.target.overlaps(side)
+            and not amendment.targets.any(target => target.overlaps(side)) {
+          result.bindings.has(binding)
+        }
+      }
+    }
+  }
+
   // Nothing is made up, and nothing old is left on a target that it names.
-  claim every binding in result.bindings {
-    amendment.bindings.has(binding)
-      or (@bindings.has(binding) and not amendment.targets.has(binding.target))
+  claim if succeeds {
+    every binding in result.bindings {
+      amendment.bindings.has(binding)
+        or (@bindings.has(binding) and not amendment.targets.has(binding.target))
+    }
   }
 
   // Exactly what isn't named is kept, in its order. That includes the other half of a stick.
-  claim result.bindings
-    == @bindings.filter(binding => not is_named(binding.target, amendment)) + amendment.bindings
+  claim if succeeds {
+    result.bindings
+      == @bindings.filter(binding => not is_named(binding.target, amendment)) + amendment.bindings
+  }
 
   // A pair that's passed on has the amendment's value, or else its old one, and is never empty.
-  claim every key: Text {
-    value = amendment.extras.get(key) else @extras.get(key)
-    result.extras.get(key) == if value == "" { none } else { value }
+  claim if succeeds {
+    every key: Text {
+      value = amendment.extras.get(key) else @extras.get(key)
+      result.extras.get(key) == if value == "" { none } else { value }
+    }
   }
+
+  in_the_way = @bindings.filter(binding => amendment.names_half_of(binding.target))
+  if not in_the_way.is_empty() { fail Invalid { reason: how_to_split(in_the_way) } }
 
   var extras = @extras
   for key, value in amendment.extras {

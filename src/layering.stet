@@ -1,7 +1,7 @@
 // What it means to layer lists, for one device at a time. `catalog.merge` is proved to follow this.
 import ./changes { Change }
 import ./devices { Device }
-import ./entries { Entry }
+import ./entries { Entry, splits_a_stick }
 import ./platforms
 import ./sources { Problem, Source }
 
@@ -13,11 +13,21 @@ pub spec fn change_in(line: [u8], platform: Text?) -> Change? {
   Change.parse(sources.decode(bytes)) catch _ { none }
 }
 
+// The change corrects an entry that isn't there, or just half of a stick that's bound whole.
+pub spec fn is_refused(change: Change, before: Entry?) -> Bool {
+  entry = before else return change is not :put(_)
+  change is :amend(amendment) and splits_a_stick(amendment, entry)
+}
+
 pub spec fn after_change(before: Entry?, change: Change?, device: Device) -> Entry? {
   opaque
   match change {
     some(:put(entry)) if entry.device == device => entry
-    some(:amend(amendment)) if amendment.device == device => (try before).amended(amendment)
+    some(:amend(amendment)) if amendment.device == device => (try before).amended(
+      amendment
+    ) catch _ {
+      before
+    }
     some(:remove(removed)) if removed == device => none
     else => before
   }
@@ -58,12 +68,12 @@ pub spec fn is_unreadable(line: [u8], platform: Text?) -> Bool {
   Change.parse(text) fails _
 }
 
-// The line can't be read, or it corrects an entry that isn't there at that point.
+// The line can't be read, or what it asks is refused at that point.
 pub spec fn is_invalid(earlier: [Source], lines: [List<u8>], index: Int, platform: Text?) -> Bool {
   opaque
   line = lines.get(index) else return false
   change = change_in(line, platform) else return is_unreadable(line, platform)
-  change is not :put(_) and after_lines(earlier, lines[..index], platform, change.device()) is none
+  is_refused(change, after_lines(earlier, lines[..index], platform, change.device()))
 }
 
 pub spec fn is_reported(list: Source, index: Int, problems: [Problem]) -> Bool {
@@ -78,7 +88,7 @@ spec fn leaves_alone(lines: [List<u8>], platform: Text?, device: Device) -> Bool
   }
 }
 
-// The last line that names a device has its way, whatever came before and whatever follows.
+// The last line that names a device has its way unless it's refused, whatever else the lists hold.
 pub proof fn the_last_line_wins(
   lists: [Source],
   n: Int,
@@ -95,7 +105,9 @@ pub proof fn the_last_line_wins(
   spec merged = after_lists(lists, platform, change.device())
   claim if change is :put(entry) { identical(merged, entry) }
   claim if change is :remove(_) { merged is none }
-  claim if change is :amend(amendment) and before is some(entry) {
+  claim if change is :amend(amendment)
+      and before is some(entry)
+      and not is_refused(change, before) {
     identical(merged, entry.amended(amendment))
   }
 

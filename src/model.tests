@@ -102,6 +102,14 @@ data Row { pad: Pad, name: Text, pairs: List<(Slot, Wire)> = [], extras: List<(T
 
 fn share_a_letter(a: Str, b: Str) -> Bool { a.bytes.any(letter => b.has(letter)) }
 
+// Only leftx can be bound whole here.
+fn Row.refuses(self, fields: Fields) -> Bool {
+  named = Set.of(fields.pairs.map(pair => pair.0))
+  @pairs.any(pair => pair.0 == :left)
+    and named.has(:left_positive) != named.has(:left_negative)
+    and not named.has(:left)
+}
+
 fn Row.fill(edit self, fields: Fields) {
   if fields.is_renamed { @name = "Pad: №2" }
   for (named, _) in fields.pairs {
@@ -137,7 +145,8 @@ fn layered(files: [(Str, List<Line>)]) -> (List<Row>, List<Text>) {
           rows[Int(pad)] = row
           order.push_unique(pad)
         }
-        :amend(pad, fields) if rows[Int(pad)] is not none => if edit rows[Int(pad)] is some(row) {
+        :amend(pad, fields) if rows[Int(pad)]?.refuses(fields) == false => if edit rows[Int(pad)]
+            is some(row) {
           row.fill(fields)
         }
         :remove(pad) if rows[Int(pad)] is not none => rows[Int(pad)] = none
