@@ -45,6 +45,13 @@ table Wire   | text: Str | covers: Str {
   other_axis | "a1"      | "o"
 }
 
+table Extra | key: Str | is_condition: Bool {
+  hint      | "hint"   | true
+  from_sdk  | "sdk>="  | true
+  to_sdk    | "sdk<="  | true
+  face      | "face"   | false
+}
+
 table Value | text: Str {
   empty     | ""
   word      | "abxy"
@@ -60,8 +67,8 @@ table Exchange | first: Str | second: Str {
 
 data Fields {
   pairs: List<(Slot, Wire?)>,
-  hint: Value?,
-  face: Value?,
+  // They're written in this order, and only the first for each key.
+  extras: List<(Extra, Value)>,
   is_renamed: Bool,
   // Whether a checksum is written as a pair, and not in the identifier.
   has_crc_pair: Bool,
@@ -69,10 +76,8 @@ data Fields {
 
 type Line = put(Pad, Fields) | amend(Pad, Fields) | remove(Pad) | foreign(Pad) | garbled(Pad)
 
-fn passed_on(fields: Fields) -> List<(Text, Text)> {
-  [("hint", fields.hint), ("face", fields.face)].filter_map(
-    ((key, value)) => ("{key}", "{(try value).text}")
-  )
+fn passed_on(fields: Fields) -> List<(Extra, Value)> {
+  fields.extras.group_by(extra => extra.0).map((_, given) => given[0])
 }
 
 fn fields_text(pad: Pad, fields: Fields, name: Str) -> Text {
@@ -82,7 +87,7 @@ fn fields_text(pad: Pad, fields: Fields, name: Str) -> Text {
     "{id(pad)},{name}"
   }
 
-  for (key, value) in passed_on(fields) { text.add("{key}:{value},") }
+  for (extra, value) in passed_on(fields) { text.add("{extra.key}:{value.text},") }
   for (slot, wire) in fields.pairs { text.add("{slot.sign}{slot.control}:{wire?.text else ""},") }
   if fields.is_renamed { text.add("name:Pad: №2,") }
   text
@@ -98,7 +103,17 @@ fn line_text(line: Line) -> Text {
   }
 }
 
-data Row { pad: Pad, name: Text, pairs: List<(Slot, Wire)> = [], extras: List<(Text, Text)> = [] }
+data Row {
+  pad: Pad,
+  name: Text,
+  pairs: List<(Slot, Wire)> = [],
+  extras: List<(Extra, Value)> = [],
+  last_changed: Text = "",
+}
+
+fn Row.conditions(self) -> Set<(Extra, Value)> {
+  Set.of(@extras.filter(extra => extra.0.is_condition))
+}
 
 fn share_a_letter(a: Str, b: Str) -> Bool { a.bytes.any(letter => b.has(letter)) }
 
@@ -110,7 +125,8 @@ fn Row.refuses(self, fields: Fields) -> Bool {
     and not named.has(:left)
 }
 
-fn Row.fill(edit self, fields: Fields) {
+fn Row.fill(edit self, fields: Fields, place: Str) {
+  @last_changed = place
   if fields.is_renamed { @name = "Pad: №2" }
   for (named, _) in fields.pairs {
     @pairs.retain(
@@ -130,33 +146,46 @@ fn Row.fill(edit self, fields: Fields) {
     }
   }
 
-  @extras.retain(extra => extra.1 != "")
+  @extras.retain(extra => extra.1 != :empty)
 }
 
-// Returns the rows in the order of their first lines, and the places of the invalid lines.
-fn layered(files: [(Str, List<Line>)]) -> (List<Row>, List<Text>) {
+// Returns the rows in the order of their first lines, the places of the invalid lines, and the
+// warnings about conditions.
+fn layered(files: [(Str, List<Line>)]) -> (List<Row>, List<Text>, List<Text>) {
   var rows = List<Row?>.filled(Pad.all.size, none), order = List<Pad>(), invalid = List<Text>()
+  var warnings = List<(Pad, Text)>()
   for (file, lines) in files {
     for index, line in lines {
+      place = "{file}:{index + 1}"
       match line {
         :put(pad, fields) => {
           var row = Row { pad, name: pad.name }
-          row.fill(fields)
+          row.fill(fields, place)
+          if rows[Int(pad)] is some(lost)
+              and not row.conditions().is_empty()
+              and lost.conditions() != row.conditions() {
+            from = lost.last_changed
+            warnings.push(
+              (pad, "{place}: replaces the entry from {from}, which has other conditions")
+            )
+          }
+
           rows[Int(pad)] = row
           order.push_unique(pad)
         }
         :amend(pad, fields) if rows[Int(pad)]?.refuses(fields) == false => if edit rows[Int(pad)]
             is some(row) {
-          row.fill(fields)
+          row.fill(fields, place)
         }
         :remove(pad) if rows[Int(pad)] is not none => rows[Int(pad)] = none
-        :amend(_, _) | :remove(_) | :garbled(_) => invalid.push("{file}:{index + 1}:")
+        :amend(_, _) | :remove(_) | :garbled(_) => invalid.push("{place}:")
         :foreign(_) => {}
       }
     }
   }
 
-  (order.filter_map(pad => rows[Int(pad)]), invalid)
+  warnings.retain(((pad, _)) => rows[Int(pad)] is some(row) and not row.conditions().is_empty())
+  (order.filter_map(pad => rows[Int(pad)]), invalid, warnings.map(warning => warning.1))
 }
 
 fn pair_text(pair: (Slot, Wire), layout: [Exchange]) -> Text {
@@ -174,7 +203,7 @@ fn pair_text(pair: (Slot, Wire), layout: [Exchange]) -> Text {
 
 fn row_text(row: Row, layout: [Exchange]) -> Text {
   pairs = row.pairs.map(pair => "{pair_text(pair, layout)},").join("")
-  extras = row.extras.map(((key, value)) => "{key}:{value},").join("")
+  extras = row.extras.map(((extra, value)) => "{extra.key}:{value.text},").join("")
   "{id(row.pad)},{row.name},{pairs}{extras}platform:Linux,"
 }
 
@@ -223,7 +252,7 @@ test "matches a plain model" (
   in_options: List<Exchange>,
   pad: Pad,
 ) with scenarios {
-  (rows, invalid) = layered([("community", community), ("fixes", fixes)])
+  (rows, invalid, warnings) = layered([("community", community), ("fixes", fixes)])
   layout = in_file + in_options
   scenarios.run(main.main, autostart: false, () => {
     // These make sure that the base has an entry for Linux, and then take it out again.
@@ -239,6 +268,8 @@ test "matches a plain model" (
     built = run_command("build {inputs}")
     expect built.exit_code == if rows.is_empty() { 2 } else { 0 }
     expect built.stdout == rows.map(row => "{row_text(row, layout)}\n").join("")
+    expect built.stderr.lines().filter(line => line.contains("conditions")).map(line => "{line}")
+      == warnings
 
     write_file("out", "last list\n")
     saved = run_command("build {strict} -o out")
@@ -285,8 +316,8 @@ test "a download is built only if it ends with a line and has an entry of its ow
   size = each(whole.size, Int(position) % (whole.size + 1))
   download = whole[..size]
   arrived = community[..download.count(byte => byte == '\n')]
-  (base_rows, _) = layered([("community", copy arrived)])
-  (rows, _) = layered([("community", copy arrived), ("fixes", fixes)])
+  (base_rows, _, _) = layered([("community", copy arrived)])
+  (rows, _, _) = layered([("community", copy arrived), ("fixes", fixes)])
   refusal: Str? = if size != lines[..arrived.size].sum(line => line.size) {
     "community: the base doesn't end with a line break"
   } else if base_rows.is_empty() {
