@@ -6,7 +6,6 @@
 - **Which entry does a device get if only other revisions are listed?** The first of them in the list, so that building a list doesn't change the answer. The nearest revision, or the maker's own entry, would be fair answers too.
 - **What is the handheld's layout?** A sequence of swaps, which applies to every entry after the corrections.
 - **Should a conflict stop a build?** It's only a warning there, since community entries sometimes share an input on purpose. `check` fails on one.
-- **Do conditions make two entries for one device distinct?** No. The pairs `hint`, `sdk>=` and `sdk<=` are passed on without being evaluated, so of two lines that differ only in them, the later replaces the earlier, without a warning. After lines for `sdk>=:29` and `sdk<=:28`, the built list has nothing for SDK 29, which is an exception to rule 5. Keeping both would need a way to say which one a correction is for.
 - **Should a reading of 0 center every stick?** Not here. A binding stretches its input's range over its control's, so `leftx:+a0` is for an axis that runs from 0 to 32767, and gives -32768 at 0. Likewise `+leftx:a0` is halfway at 0, and `+leftx:+a0~` at its end. `check` doesn't warn of these, though on an axis that centers at 0 they hold the stick over.
 - **What if the disk fails after the new list has replaced the old?** Rule 6 can't be kept then, since putting the old list back needs that disk too. If a save's last sync fails, the whole new list stays, and the build exits with 3 and says that it's in place.
 
@@ -15,7 +14,7 @@
 2. Opposite halves of one axis never count as a conflict, and no two bindings that do compete go unreported.
 3. Applying the same button swap twice restores the original bindings exactly, and a swap never loses a binding.
 4. The maker's correction wins over the community's line, as any later line does over an earlier one, and changes nothing that it doesn't name, including the other half of a stick.
-5. The written list means what its sources meant: read again, it gives every device the same entry.
+5. The written list means what its sources meant: read again, it gives every device the same entry. A device has one entry, whatever its conditions.
 6. A line that can't be understood is never dropped silently, and a failed build leaves the last list as it was.
 7. A translated reading stays in its control's range, and a centered stick stays centered. That covers a whole stick on a whole axis, inverted or not (`leftx:a0~`), half of a stick on either half of an axis that isn't inverted (`+leftx:-a0`), a stick or a half on a button or a hat, and any mix of those. Every other binding of an axis moves the stick when it reads 0.
 8. A build that succeeds never writes an empty list, and a refused one prints no list and leaves the last as it was.
@@ -37,6 +36,11 @@ Lists
 - Platforms are compared without case. Lines for other platforms are counted on standard error. They aren't parsed and needn't be UTF-8, so only a control character makes one invalid. A `--platform` that no line names is refused, unless no line names any.
 - Each written entry has the run's platform, if there is one. That's the one that a valid line first names, as it's spelled there, or else `--platform`.
 - `--out` can't be one of the inputs.
+
+Conditions
+- They're compared as text, so `sdk>=:29` and `sdk>=:029` differ. An empty one, such as `hint:`, is no condition.
+- Only a device's final state settles its warnings. If it's removed and then comes back with a condition, they stand.
+- Any valid amendment counts as the last line that changed an entry, even one that leaves it the same.
 
 The base
 - Only LF or CR LF counts as its last line break. A base that has just a byte-order mark isn't empty.

@@ -17,6 +17,9 @@ pub data Event { action: Action, place: Place }
 // A removed entry keeps its slot, for the sake of its history.
 data Slot { entry: Entry? = none, history: List<Event> = [] }
 
+// The line at `place` has a condition, and replaced an entry that had other conditions or none.
+pub data Displacement { device: Device, place: Place, earlier: Place }
+
 pub type Catalog {
   // Lines for any other platform are left out.
   pub readonly platform: Text?,
@@ -28,6 +31,8 @@ pub type Catalog {
   pub readonly base_has_entries: Bool = false,
   // In the order in which the devices were first listed.
   slots: Map<Device, Slot> = Map(),
+  // In the order of the lines.
+  displacements: List<Displacement> = [],
 }
   claim every device, slot in @slots {
     if slot.entry is some(entry) { entry.device == device }
@@ -45,6 +50,12 @@ fn Catalog.end_base(edit self) {
   claim every device: Device { identical(@entry(device), (old self).entry(device)) }
 
   @base_has_entries = @slots.any((_, slot) => slot.entry is not none)
+}
+
+fn Catalog.would_displace(self, whole: Entry) -> Bool {
+  earlier = @slots.get(whole.device)?.entry else return false
+  conditions = whole.conditions()
+  not conditions.is_empty() and conditions != earlier.conditions()
 }
 
 // A correction to an entry that isn't there fails, since its identifier is probably mistyped.
@@ -74,6 +85,10 @@ fn Catalog.apply(edit self, change: Change, place: Place) {
       if @entry(device) is none { fail Invalid { reason: "{device} has no entry to remove" } }
       (:removed, none)
     }
+  }
+
+  if change is :put(whole) and @would_displace(whole) {
+    @displacements.push(Displacement { device, place, earlier: @last_change(device) })
   }
 
   edit slot = @slots.get_or_insert(device, Slot {})
@@ -138,6 +153,18 @@ pub fn Catalog.removed(self) -> List<Device> {
 }
 
 pub fn Catalog.history(self, device: Device) -> List<Event> { @slots.get(device)?.history else [] }
+
+pub fn Catalog.last_change(self, device: Device) -> Place {
+  event = @slots.get(device)?.history.last() else panic("every entry came from a line")
+  event.place
+}
+
+// A maker settles a displacement by removing the device, or by leaving it with no condition.
+pub fn Catalog.unsettled_displacements(self) -> List<Displacement> {
+  @displacements.filter(displacement => {
+    @slots.get(displacement.device)?.entry is some(entry) and not entry.conditions().is_empty()
+  })
+}
 
 fn Catalog.add_line(edit self, line: [u8], place: Place) {
   spec change = change_in(line, old @platform)

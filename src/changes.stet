@@ -18,7 +18,7 @@ pub fn Change.device(self) -> Device {
   }
 }
 
-const extra_keys: List<Text> = ["hint", "sdk>=", "sdk<=", "type", "face"]
+const extra_keys: List<Text> = entries.condition_keys + ["type", "face"]
 
 fn is_key(key: Str) -> Bool {
   Target.parse(key) is not none or key is "crc" | "name" | "platform" or extra_keys.has(key)

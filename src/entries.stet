@@ -20,6 +20,13 @@ pub fn Entry.line(self, platform: Text? = none) -> Text {
   line
 }
 
+pub const condition_keys: List<Text> = ["hint", "sdk>=", "sdk<="]
+
+// The pairs that say when the entry applies. They're compared as text, and never evaluated.
+pub fn Entry.conditions(self) -> Map<Text, Text> {
+  Map.of_pairs(condition_keys.filter_map(key => (key, try @extras.get(key))))
+}
+
 pub data Amendment {
   device: Device,
   name: Text?,

@@ -205,6 +205,7 @@ fn build(options: Options, lists: Lists, out: Path?) -> u8 {
   }
 
   catalog = load(options, lists, needs_base: true)
+  for line in reports.displacement_lines(catalog) { warn(line) }
   for line in reports.conflict_lines(catalog) { warn(line) }
   lines = catalog.entries().map(entry => entry.line(catalog.written_platform()))
   if lines.is_empty() {

@@ -4,16 +4,16 @@ import ./conflicts { Conflict }
 import ./devices { Device }
 import ./entries { Entry }
 import ./matching { Match }
-import ./sources { Place }
 
-fn last_change(catalog: Catalog, device: Device) -> Place {
-  event = catalog.history(device).last() else panic("every entry came from a line")
-  event.place
+pub fn displacement_lines(catalog: Catalog) -> List<Text> {
+  catalog.unsettled_displacements().map(each => {
+    "{each.place}: replaces the entry from {each.earlier}, which has other conditions"
+  })
 }
 
 // The line starts with the last place that changed the entry.
 fn conflict_line(catalog: Catalog, entry: Entry, conflict: Conflict) -> Text {
-  "{last_change(catalog, entry.device)}: {entry.name}: {conflict}"
+  "{catalog.last_change(entry.device)}: {entry.name}: {conflict}"
 }
 
 pub fn conflict_lines(catalog: Catalog) -> List<Text> {
@@ -80,12 +80,12 @@ pub fn explanation(catalog: Catalog, device: Device, chosen: Match?) -> List<Tex
     listed = entry.device
     if listed.model != device.model or listed == chosen?.entry.device { continue }
     reason = why_passed_over(listed, device, chosen)
-    lines.push("not {listed} ({entry.name}, {last_change(catalog, listed)}): {reason}")
+    lines.push("not {listed} ({entry.name}, {catalog.last_change(listed)}): {reason}")
   }
 
   for listed in catalog.removed() {
     if listed.model != device.model { continue }
-    lines.push("not {listed}: removed at {last_change(catalog, listed)}")
+    lines.push("not {listed}: removed at {catalog.last_change(listed)}")
   }
 
   lines

@@ -26,6 +26,11 @@ test "$code" -eq 1
 test "$(wc -l < conflicts)" -eq 5000
 cmp warnings conflicts
 
+# One device's lines can displace each other any number of times.
+awk 'BEGIN { for (i = 0; i < 50000; i++) print "xinput,Pad,a:b0,sdk>=:" i }' > conditions
+"$PROGRAM" build community conditions -o displaced 2> warnings
+test "$(grep -c 'which has other conditions' warnings)" -eq 49999
+
 last=03000000c34f00000100000099090000
 "$PROGRAM" explain $last community fixes > explained
 grep -q 'receives Pad 49999: a match that ignores the revision' explained
