@@ -1,13 +1,7 @@
 # Notes
 
 ## Open questions about the spec
-- **Should a mistyped platform stop a build?** With `-p Linux`, a correction for `platform:Linx` is left out and counted, and the exit code is 0. Without `-p`, if no other line names a platform, every entry is written for Linx. A fixed set of names would catch both, but would refuse a maker's own name.
-- **Which format?** SPEC.md names none, but it describes SDL's gamecontrollerdb.txt, so that's what is read and written.
-- **Which entry does a device get if only other revisions are listed?** The first of them in the list, so that building a list doesn't change the answer. The nearest revision, or the maker's own entry, would be fair answers too.
-- **What is the handheld's layout?** A sequence of swaps, which applies to every entry after the corrections.
-- **Should a conflict stop a build?** It's only a warning there, since community entries sometimes share an input on purpose. `check` fails on one.
-- **Should a reading of 0 center every stick?** Not here. A binding stretches its input's range over its control's, so `leftx:+a0` is for an axis that runs from 0 to 32767, and gives -32768 at 0. Likewise `+leftx:a0` is halfway at 0, and `+leftx:+a0~` at its end. `check` doesn't warn of these, though on an axis that centers at 0 they hold the stick over.
-- **What if the disk fails after the new list has replaced the old?** Rule 6 can't be kept then, since putting the old list back needs that disk too. If a save's last sync fails, the whole new list stays, and the build exits with 3 and says that it's in place.
+None.
 
 ## Rules that must always hold
 1. An exact device match always beats a match that ignores the revision, and no device gets another model's entry.
@@ -15,7 +9,7 @@
 3. Applying the same button swap twice restores the original bindings exactly, and a swap never loses a binding.
 4. The maker's correction wins over the community's line, as any later line does over an earlier one, and changes nothing that it doesn't name, including the other half of a stick.
 5. The written list means what its sources meant: read again, it gives every device the same entry. A device has one entry, whatever its conditions.
-6. A line that can't be understood is never dropped silently, and a failed build leaves the last list as it was.
+6. A line that can't be understood is never dropped silently, and a failed build leaves the last list as it was. The one exception is a save whose last sync fails: the whole new list stays, and the build exits with 3 and says that it's in place.
 7. A translated reading stays in its control's range, and a centered stick stays centered. That covers a whole stick on a whole axis, inverted or not (`leftx:a0~`), half of a stick on either half of an axis that isn't inverted (`+leftx:-a0`), a stick or a half on a button or a hat, and any mix of those. Every other binding of an axis moves the stick when it reads 0.
 8. A build that succeeds never writes an empty list, and a refused one prints no list and leaves the last as it was.
 
@@ -23,9 +17,11 @@
 Matching
 - The revision is an identifier's bytes 12 and 13, if it has the usual form of bus, vendor and product. An identifier that's made from a name has none, and nor do the older forms and `xinput`.
 - Bytes 2 and 3 are a checksum of the device's name. An entry that has one is only for devices with the same, and an entry that has none is for any. The right revision counts for more than the right checksum.
+- If only other revisions are listed, a device gets the first of those that suit it best, so that building a list doesn't change the answer.
 - A `crc:` pair is the same checksum, and is written as part of the identifier.
 
 Lists
+- Lists are read and written in the format of SDL's gamecontrollerdb.txt.
 - A written list has no comments, blanks, empty pairs or repeated bindings. Entries are in the order in which their devices were first listed, and bindings in the order given, with an amendment's last.
 - A control may have several bindings. An amendment that names it replaces them all.
 - An amendment to half of a stick's axis keeps a binding of the other half. One that names both halves replaces a binding of the whole axis.
@@ -34,6 +30,7 @@ Lists
 - A control character (U+0000 to U+001F, or U+007F to U+009F) makes any line invalid, and is refused in `--platform`. A tab in a line counts as a blank.
 - A built list keeps the tabs and direction marks inside a name. Reports and messages show them as U+FFFD.
 - Platforms are compared without case. Lines for other platforms are counted on standard error. They aren't parsed and needn't be UTF-8, so only a control character makes one invalid. A `--platform` that no line names is refused, unless no line names any.
+- Any name is allowed for a platform, so a mistyped one isn't refused. With `-p Linux`, a line for `platform:Linx` is left out and counted. Without `-p`, if no other line names a platform, every entry is written for Linx.
 - Each written entry has the run's platform, if there is one. That's the one that a valid line first names, as it's spelled there, or else `--platform`.
 - `--out` can't be one of the inputs.
 
@@ -47,11 +44,14 @@ The base
 - What's wrong with it is reported first, even if invalid lines or the choice of platform stop the build too.
 
 Layouts and conflicts
+- The handheld's layout is a sequence of swaps, which applies to every entry after the corrections.
 - A stick's axis can be swapped only with another, and a button or a trigger with any other button or trigger. An invalid layout always stops the run.
 - Two bindings compete if they use one button, a common direction of one hat, or overlapping parts of one axis, even for the same control. Inverting makes no difference.
+- A conflict is only a warning in `build`, since community entries sometimes share an input on purpose. `check` fails on one.
 - A conflict is shown at the last line that changed its entry, and names the controls as they are after the layout. A correction names them as they are before it.
 
 Translating
+- A binding stretches its input's range over its control's, so `leftx:+a0` is for an axis that runs from 0 to 32767, and gives -32768 at 0. Likewise `+leftx:a0` is halfway at 0, and `+leftx:+a0~` at its end. `check` doesn't warn of these.
 - An input that a sample leaves out moves nothing. That differs from reading 0, which is halfway for a trigger on a whole axis.
 - An axis or a half presses a button from halfway through its range. A reading of 0 is in both halves, and a half moves nothing when the reading is in the other one.
 - Of a control's bindings, the first that isn't at rest gives its value.
