@@ -23,10 +23,9 @@ pub spec fn after_change(before: Entry?, change: Change?, device: Device) -> Ent
   opaque
   match change {
     some(:put(entry)) if entry.device == device => entry
-    some(:amend(amendment)) if amendment.device == device => (try before).amended(
-      amendment
-    ) catch _ {
-      before
+    some(:amend(amendment)) if amendment.device == device => {
+      entry = try before
+      entry.amended(amendment) catch _ { entry }
     }
     some(:remove(removed)) if removed == device => none
     else => before
