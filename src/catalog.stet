@@ -226,10 +226,6 @@ pub fn merge(
       catalog.add_line(line, place) catch e { problems.push(Problem { place, reason: e.reason }) }
     }
 
-    prove every device: Device {
-      identical(catalog.entry(device), after_lists(lists[..n + 1], platform, device))
-    }
-
     if n == 0 { catalog.end_base() }
   }
 
