@@ -44,6 +44,7 @@ pub fn Catalog.written_platform(self) -> Text? { @named_platform else @platform 
 // The device's own entry, before the layout.
 pub fn Catalog.entry(self, device: Device) -> Entry? { try @slots.get(device)?.entry }
 
+// Called once the first list has been applied.
 fn Catalog.end_base(edit self) {
   claim @base_has_entries == any device: Device { @entry(device) is not none }
   claim @platform == old @platform and @layout == old @layout

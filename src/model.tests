@@ -173,8 +173,8 @@ fn layered(files: [(Str, List<Line>)]) -> (List<Row>, List<Text>, List<Text>) {
           rows[Int(pad)] = row
           order.push_unique(pad)
         }
-        :amend(pad, fields) if rows[Int(pad)]?.refuses(fields) == false => if edit rows[Int(pad)]
-            is some(row) {
+        :amend(pad, fields) if rows[Int(pad)]?.refuses(fields) == false => {
+          edit row = rows[Int(pad)] else panic("the row is there")
           row.fill(fields, place)
         }
         :remove(pad) if rows[Int(pad)] is not none => rows[Int(pad)] = none
