@@ -7,11 +7,13 @@ None.
 1. An exact device match always beats a match that ignores the revision, and no device gets another model's entry.
 2. Opposite halves of one axis never count as a conflict, and no two bindings that do compete go unreported.
 3. Applying the same button swap twice restores the original bindings exactly, and a swap never loses a binding.
-4. The maker's correction wins over the community's line, as any later line does over an earlier one, and changes nothing that it doesn't name, including the other half of a stick.
-5. The written list means what its sources meant: read again, it gives every device the same entry. A device has one entry, whatever its conditions.
+4. The maker's correction wins over the community's line, as any later line does over an earlier one, and changes nothing that it doesn't name, including the other half of a stick. The run's platform is outside this rule: without `-p`, a correction's `platform:` labels every written entry.
+5. The written list means what its sources meant: read again, it gives every device the same entry as its sources and layout do. It never has a selector. A device has one entry, whatever its conditions.
 6. A line that can't be understood is never dropped silently, and a failed build leaves the last list as it was. The one exception is a save whose last sync fails: the whole new list stays, and the build exits with 3 and says that it's in place.
 7. A translated reading stays in its control's range, and a centered stick stays centered. That covers a whole stick on a whole axis, inverted or not (`leftx:a0~`), half of a stick on either half of an axis that isn't inverted (`+leftx:-a0`), a stick or a half on a button or a hat, and any mix of those. Every other binding of an axis moves the stick when it reads 0.
 8. A build that succeeds never writes an empty list, and a refused one prints no list and leaves the last as it was.
+9. A correction or a swap never changes an entry that it isn't aimed at.
+10. A correction with a selector gives the same list as writing it out for every covered entry, or else changes none of them.
 
 ## Other rules
 Matching
@@ -20,12 +22,20 @@ Matching
 - If only other revisions are listed, a device gets the first of those that suit it best, so that building a list doesn't change the answer.
 - A `crc:` pair is the same checksum, and is written as part of the identifier.
 
+Selectors
+- `model:` and `vendor:` are in lower case, with no blank after the colon. `xinput` is an identifier, and its own model.
+- An identifier that's made from a name has no vendor, and nor do the older forms and `xinput`.
+- A selector only sees the entries for the run's platform.
+- A `crc:` pair makes a `model:` or `vendor:` line invalid whatever its value, even if it's empty.
+- If several entries would refuse a line, the message names the first in the built list's order.
+- `show` prints a report, so a tab or a direction mark in a name is shown as U+FFFD.
+
 Lists
 - Lists are read and written in the format of SDL's gamecontrollerdb.txt.
 - A written list has no comments, blanks, empty pairs or repeated bindings. Entries are in the order in which their devices were first listed, and bindings in the order given, with an amendment's last.
 - A control may have several bindings. An amendment that names it replaces them all.
 - An amendment to half of a stick's axis keeps a binding of the other half. One that names both halves replaces a binding of the whole axis.
-- Amending or removing an entry that isn't there is an invalid line. A correction never falls back to another revision.
+- Amending or removing an entry that isn't there is an invalid line. A correction to an identifier never falls back to another revision.
 - An unknown control is an invalid line, and so is text that isn't UTF-8, outside a comment. The pairs `type` and `face` are passed on as they are.
 - A control character (U+0000 to U+001F, or U+007F to U+009F) makes any line invalid, and is refused in `--platform`. A tab in a line counts as a blank.
 - A built list keeps the tabs and direction marks inside a name. Reports and messages show them as U+FFFD.
@@ -44,7 +54,9 @@ The base
 - What's wrong with it is reported first, even if invalid lines or the choice of platform stop the build too.
 
 Layouts and conflicts
-- The handheld's layout is a sequence of swaps, which applies to every entry after the corrections.
+- An entry's swaps are applied after the corrections, in sequence.
+- Each selector of a `for` has to cover an entry by itself, even if no swap follows. It's no error if `except` takes away all that the others cover, or none of it. `all` isn't a selector, so it needs no entry and can't follow `except`.
+- Each selector that covers nothing is reported as it's spelled, after the lists' invalid lines, even if those or the base stop the run too. A malformed layout stops it before the lists are read.
 - A stick's axis can be swapped only with another, and a button or a trigger with any other button or trigger. An invalid layout always stops the run.
 - Two bindings compete if they use one button, a common direction of one hat, or overlapping parts of one axis, even for the same control. Inverting makes no difference.
 - A conflict is only a warning in `build`, since community entries sometimes share an input on purpose. `check` fails on one.
