@@ -14,8 +14,11 @@ pub type Device {
   // The checksum of the device's name, or 0 if it isn't given.
   pub readonly checksum: u16 = 0,
   pub readonly revision: u16 = 0,
+  // Only an identifier of the usual form has one.
+  pub readonly vendor: u16? = none,
 }
   claim is_split(@id, @model, @checksum, @revision)
+  claim @vendor == vendor_in(@id)
 
 spec fn is_split(id: [u8], model: [u8], checksum: Int, revision: Int) -> Bool {
   opaque
@@ -26,6 +29,12 @@ spec fn is_split(id: [u8], model: [u8], checksum: Int, revision: Int) -> Bool {
     and model == codec.hex_of(model_bytes(bytes))
     and checksum == (if is_on_bus(bytes) { bytes[2] + 256 * bytes[3] } else { 0 })
     and revision == (if is_usual(bytes) { bytes[12] + 256 * bytes[13] } else { 0 })
+}
+
+spec fn vendor_in(id: [u8]) -> Int? {
+  opaque
+  bytes = try codec.hex_decoded(id)
+  if is_usual(bytes) { bytes[4] + 256 * bytes[5] } else { none }
 }
 
 // These describe the diagram above in bytes, and share nothing with the code that reads it.
@@ -53,6 +62,7 @@ pub Device is FromText {
 type Words = [u16; 8]
 
 const checksum_at = 1
+const vendor_at = 2
 const revision_at = 6
 
 spec fn spells(text: [u8], words: Words) -> Bool {
@@ -82,13 +92,16 @@ fn words_text(words: Words) -> Text {
 // Bus numbers are below the printable characters, apart from the virtual bus.
 fn starts_with_bus(words: Words) -> Bool { words[0] < 0x20 or words[0] == 0xff }
 
-fn has_revision(words: Words) -> Bool { starts_with_bus(words) and words[3] == 0 and words[5] == 0 }
+fn has_usual_form(words: Words) -> Bool {
+  starts_with_bus(words) and words[3] == 0 and words[5] == 0
+}
 
 fn from_words(words: Words) -> Device {
   var model = words
   checksum = if starts_with_bus(words) { replace(edit model[checksum_at], 0) } else { 0 }
-  revision = if has_revision(words) { replace(edit model[revision_at], 0) } else { 0 }
-  Device { id: words_text(words), model: words_text(model), checksum, revision }
+  revision = if has_usual_form(words) { replace(edit model[revision_at], 0) } else { 0 }
+  vendor: u16? = if has_usual_form(words) { words[vendor_at] } else { none }
+  Device { id: words_text(words), model: words_text(model), checksum, revision, vendor }
 }
 
 pub fn Device.parse(text: Str) -> Device? {

@@ -6,6 +6,7 @@ test "an identifier has a model, a checksum and a revision" {
     model: "030000005e0400008e02000000000000",
     checksum: 0x81b9,
     revision: 0x0114,
+    vendor: 0x045e,
   }
 }
 

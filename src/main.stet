@@ -11,6 +11,7 @@ import ./layouts { Swap }
 import ./platforms { Platform, Tally }
 import ./reports
 import ./samples
+import ./selectors { Selector }
 import ./sources { Problem, Source }
 
 // Merges lists of gamepad mappings. A later line wins over an earlier one.
@@ -25,6 +26,7 @@ data Options {
 type Command =
   | build(lists: Lists, Build)  // write one compact list
   | check(lists: Lists)  // list the bindings that compete for one input
+  | show(selector: Selector, lists: Lists)  // print the entries that a selector covers
   | explain(device: Device, lists: Lists)  // say which entry a device receives, and why
   | translate(device: Device, lists: Lists, Translate)  // show what raw readings do on a device
 
@@ -230,6 +232,23 @@ fn check(catalog: Catalog) -> u8 {
   if lines.is_empty() { 0 } else { 1 }
 }
 
+fn show(catalog: Catalog, selector: Selector) -> u8 {
+  spec shown = catalog.entries().filter(entry => selector.covers(entry.device))
+  claim if succeeds {
+    result == if shown.is_empty() { 1 } else { 0 }
+  }
+
+  claim if succeeds {
+    any print_report(lines) returned _ {
+      lines == shown.map(entry => entry.line(catalog.written_platform()))
+    }
+  }
+
+  covered = catalog.entries().filter(entry => selector.covers(entry.device))
+  print_report(covered.map(entry => entry.line(catalog.written_platform())))
+  if covered.is_empty() { 1 } else { 0 }
+}
+
 fn explain(catalog: Catalog, device: Device) -> u8 {
   claim before print_report(lines) {
     lines.first() == reports.verdict(device, catalog.choose(device))
@@ -259,6 +278,7 @@ fn run(options: Options) -> u8 {
   match options.command {
     :build(lists, Build { out }) => build(options, lists, out?.path())
     :check(lists) => check(load(options, lists))
+    :show(selector, lists) => show(load(options, lists), selector)
     :explain(device, lists) => explain(load(options, lists), device)
     :translate(device, lists, given) =>
       translate(load(options, lists), device, given.samples?.path())

@@ -228,7 +228,7 @@ test "a line that's skipped doesn't give the list its platform" with scenarios {
 const sticks = "{pad},Pad,a:b0,leftx:a0,lefty:a1~,platform:Linux,\n"
 
 test "correcting half of a whole stick stops every command" with scenarios {
-  command = each("build -o out", "check", "explain {pad}", "translate {pad}")
+  command = each("build -o out", "check", "show {pad}", "explain {pad}", "translate {pad}")
   with_tool(() => {
     write_file("sticks", sticks)
     write_file("patch", "+{pad},+leftx:b4\n")
@@ -487,6 +487,42 @@ test "a device that receives nothing" with scenarios {
       == CommandResult { exit_code: 1, stdout: "{stick} receives no entry\n" }
     expect run_command("explain 045e:028e fixes")
       == refused("padlist: DEVICE has to be a device identifier of 32 hex digits (see --help)\n")
+  })
+}
+
+const switch_pads = """
+  050000007e0500000920000001800000,Wireless Pro,a:b0,b:b1,platform:Linux,
+  030000005e0400008e02000014010000,Xbox,a:b0,b:b1,platform:Linux,
+  050000007e0567612032204849440000,Named,a:b0,b:b1,platform:Linux,
+  030000007e0500000920000011810000,Switch Pro,a:b0,b:b1,platform:Linux,
+
+  """
+
+test "show prints the covered entries as they would be built" with scenarios {
+  with_tool(() => {
+    write_file("pads", switch_pads)
+    expect run_command("show vendor:057E pads --swap a=b") == CommandResult {
+      stdout: """
+        050000007e0500000920000001800000,Wireless Pro,b:b0,a:b1,platform:Linux,
+        030000007e0500000920000011810000,Switch Pro,b:b0,a:b1,platform:Linux,
+
+        """,
+    }
+
+    expect run_command("show vendor:0079 pads") == CommandResult { exit_code: 1 }
+    expect run_command("show vendor:57e pads")
+      == refused("padlist: SELECTOR has to be like ID, model:ID or vendor:057e (see --help)\n")
+  })
+}
+
+test "show makes none of a build's refusals or warnings" with scenarios {
+  with_tool(() => {
+    write_file("empty", "")
+    expect run_command("show {pad} empty") == CommandResult { exit_code: 1 }
+
+    write_file("cut", "{pad},Pad,hint:A\n{pad},Pad\u{202e},a:b0,b:b0,hint:B")
+    expect run_command("show {pad} cut")
+      == CommandResult { stdout: "{pad},Pad\u{fffd},a:b0,b:b0,hint:B,\n" }
   })
 }
 

@@ -1,0 +1,46 @@
+// A selector covers entries by their identifiers:
+//
+//     ID             the entry with just that identifier
+//     model:ID       each entry of that model, whatever its revision and checksum
+//     vendor:057e    each entry of that vendor, on any bus
+import codec
+import ./devices { Device }
+
+pub type Selector = exact(Device) | model(Device) | vendor(u16)
+
+pub const forms = "ID, model:ID or vendor:057e"
+
+pub fn Selector.covers(self, listed: Device) -> Bool {
+  match self {
+    :exact(device) => listed == device
+    :model(device) => listed.model == device.model
+    :vendor(number) => listed.vendor == number
+  }
+}
+
+pub fn Selector.parse(text: Str) -> Selector? {
+  if text.strip_prefix("model:") is some(id) { return :model(try Device.parse(id)) }
+  if text.strip_prefix("vendor:") is some(digits) {
+    // It's written as lsusb prints it, with the high byte first.
+    if digits.size != 4 { return none }
+    return :vendor(try codec.from_hex(digits)?.be16(0))
+  }
+
+  :exact(try Device.parse(text))
+}
+
+pub Selector is Shown {
+  fn text(self) -> Text {
+    match self {
+      :exact(device) => "{device}"
+      :model(device) => "model:{device}"
+      :vendor(number) => "vendor:{number.hex(4)}"
+    }
+  }
+}
+
+pub Selector is FromText {
+  misfit = "has to be like {forms}"
+
+  fn read(text: Str) -> Selector? { Selector.parse(text) }
+}
