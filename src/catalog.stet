@@ -1,14 +1,15 @@
 // The entries that are left once each list has been layered over the ones before it.
 import ./changes { Change }
 import ./devices { Device }
-import ./entries { Entry }
+import ./entries { Amendment, Entry, splits_a_stick }
 import ./layouts { Swap }
 import ./layering {
-  after_change, after_lines, after_lists, base_has_an_entry, change_in, is_invalid, is_refused,
-  is_reported, is_unreadable,
+  after_change, after_lines, after_lists, base_has_an_entry, change_in, is_invalid, is_reported,
+  is_unreadable,
 }
 import ./matching { Match, suits }
 import ./platforms
+import ./selectors { Selector }
 import ./sources { Invalid, Place, Problem, Source }
 
 pub type Action = added | replaced | amended | removed
@@ -59,42 +60,94 @@ fn Catalog.would_displace(self, whole: Entry) -> Bool {
   not conditions.is_empty() and conditions != earlier.conditions()
 }
 
-// A correction to an entry that isn't there fails, since its identifier is probably mistyped.
-fn Catalog.apply(edit self, change: Change, place: Place) {
-  spec before = (old self).entry(change.device())
-  claim fails == is_refused(change, before)
-  claim if fails { identical(self, old self) }
+// The devices that the selector covers and that have an entry, in the order of the written list.
+fn Catalog.covered(self, selector: Selector) -> List<Device> {
+  claim every device: Device {
+    result.has(device) == (selector.covers(device) and @entry(device) is not none)
+  }
+
+  // Most corrections are for one identifier, which needs no search.
+  if selector is :exact(device) {
+    return if @slots.get(device)?.entry is none { [] } else { [device] }
+  }
+
+  @slots.filter_map((device, slot) => {
+    if selector.covers(device) and slot.entry is not none { device } else { none }
+  })
+}
+
+// The change is a correction that covers no entry, or that would split a stick of one.
+spec fn Catalog.refuses(self, change: Change) -> Bool {
+  change is not :put(_)
+    and (not (any device: Device { change.is_aimed_at(device) and @entry(device) is not none })
+      or any device: Device { layering.is_in_the_way(@entry(device), change, device) })
+}
+
+fn Catalog.record(edit self, device: Device, take entry: Entry?, take event: Event) {
+  proved require if entry is some(given) { given.device == device }
   claim @platform == old @platform and @layout == old @layout
-  claim if change is :put(entry) { identical(@entry(entry.device), entry) }
-  claim if change is :remove(device) { @entry(device) is none }
-  claim if succeeds and change is :amend(amendment) and before is some(entry) {
-    identical(@entry(amendment.device), entry.amended(amendment))
-  }
-
   claim every other: Device {
-    other == change.device() or identical(@entry(other), (old self).entry(other))
-  }
-
-  device = change.device()
-  (action, entry): (Action, Entry?) = match change {
-    :put(whole) => (if @entry(device) is none { :added } else { :replaced }, whole)
-    :amend(amendment) => {
-      earlier = @entry(device) else fail Invalid { reason: "{device} has no entry to amend" }
-      (:amended, earlier.amended(amendment))
-    }
-    :remove(_) => {
-      if @entry(device) is none { fail Invalid { reason: "{device} has no entry to remove" } }
-      (:removed, none)
-    }
-  }
-
-  if change is :put(whole) and @would_displace(whole) {
-    @displacements.push(Displacement { device, place, earlier: @last_change(device) })
+    identical(@entry(other), if other == device { entry } else { (old self).entry(other) })
   }
 
   edit slot = @slots.get_or_insert(device, Slot {})
   slot.entry = entry
-  slot.history.push(Event { action, place })
+  slot.history.push(event)
+}
+
+fn Catalog.put(edit self, entry: Entry, place: Place) {
+  device = entry.device
+  if @would_displace(entry) {
+    @displacements.push(Displacement { device, place, earlier: @last_change(device) })
+  }
+
+  action: Action = if @entry(device) is none { :added } else { :replaced }
+  @record(device, entry, Event { action, place })
+}
+
+fn Catalog.amend(edit self, selector: Selector, amendment: Amendment, place: Place) {
+  covered = @covered(selector)
+  if covered.is_empty() { fail Invalid { reason: "{selector} has no entry to amend" } }
+
+  // No entry is changed until all of them have accepted the amendment.
+  amended = covered.map(device => {
+    earlier = @entry(device) else panic("a covered device has an entry")
+    earlier.amended(amendment) catch e {
+      fail if selector is :exact(_) { e } else { Invalid { reason: "{device}: {e.reason}" } }
+    }
+  })
+
+  for entry in amended {
+    @record(entry.device, entry, Event { action: :amended, place })
+  }
+}
+
+fn Catalog.remove(edit self, selector: Selector, place: Place) {
+  covered = @covered(selector)
+  if covered.is_empty() { fail Invalid { reason: "{selector} has no entry to remove" } }
+  for device in covered { @record(device, none, Event { action: :removed, place }) }
+}
+
+// A correction that covers no entry fails, since its selector is probably mistyped.
+fn Catalog.apply(edit self, change: Change, place: Place) {
+  claim fails == (old self).refuses(change)
+  claim if fails { identical(self, old self) }
+  claim @platform == old @platform and @layout == old @layout
+  claim if succeeds {
+    every device: Device {
+      identical(@entry(device), after_change((old self).entry(device), change, device))
+    }
+  }
+
+  claim every other: Device {
+    change.is_aimed_at(other) or identical(@entry(other), (old self).entry(other))
+  }
+
+  match change {
+    :put(entry) => @put(entry, place)
+    :amend(selector, amendment) => @amend(selector, amendment, place)
+    :remove(selector) => @remove(selector, place)
+  }
 }
 
 // Whether `listed` is its device's merged entry, with the layout applied and nothing else changed.
@@ -171,11 +224,12 @@ fn Catalog.add_line(edit self, line: [u8], place: Place) {
   spec change = change_in(line, old @platform)
   claim @platform == old @platform and @layout == old @layout
   claim fails
-    == (is_unreadable(line, old @platform)
-      or (change is some(asked) and is_refused(asked, (old self).entry(asked.device()))))
+    == (is_unreadable(line, old @platform) or (change is some(asked) and (old self).refuses(asked)))
   claim if fails { identical(self, old self) }
-  claim every device: Device {
-    identical(@entry(device), after_change((old self).entry(device), change, device))
+  claim if succeeds {
+    every device: Device {
+      identical(@entry(device), after_change((old self).entry(device), change, device))
+    }
   }
 
   bytes = sources.content(line) else return

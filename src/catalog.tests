@@ -56,6 +56,20 @@ test "a correction to a missing entry is a problem" {
   ]
 }
 
+test "a selector that covers only removed entries is a problem" {
+  expect merged(["{pad},Pad", "-vendor:045E", "-model:{revised}", "+vendor:045e,a:b0"]) == [
+    "list:3: model:{revised} has no entry to remove",
+    "list:4: vendor:045e has no entry to amend",
+  ]
+}
+
+test "a selector's line is refused once, for the first entry in the way" {
+  lines: List<Text> = ["{revised},Revised,leftx:a1,", "{pad},Pad,leftx:a0,"]
+  cure = "binds the whole axis. Name both halves, or add `leftx:` to unbind it"
+  expect merged(lines + ["+model:{pad},+leftx:b4"])
+    == lines + ["list:3: {revised}: `leftx:a1` {cure}"]
+}
+
 test "entries for two checksums are kept apart, however they're written" {
   checked = "0300b9815e0400008e02000014010000"
   expect merged(["{pad},Plain", "{pad},Checked,crc:81b9", "+{checked},a:b0"])

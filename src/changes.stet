@@ -3,18 +3,20 @@
 //     ID,Name,a:b0,leftx:a0,…    gives a device this entry
 //     +ID,a:b1,guide:,name:Pad   amends its entry
 //     -ID                        removes its entry
+//
+// The last two may have any selector in place of the identifier.
 import ./bindings { Binding, Input, Target }
 import ./devices { Device }
 import ./entries { Amendment, Entry }
+import ./selectors { Selector }
 import ./sources { Invalid }
 
-pub type Change = put(Entry) | amend(Amendment) | remove(Device)
+pub type Change = put(Entry) | amend(Selector, Amendment) | remove(Selector)
 
-pub fn Change.device(self) -> Device {
+pub spec fn Change.is_aimed_at(self, device: Device) -> Bool {
   match self {
-    :put(entry) => entry.device
-    :amend(amendment) => amendment.device
-    :remove(device) => device
+    :put(entry) => entry.device == device
+    :amend(selector, _) | :remove(selector) => selector.covers(device)
   }
 }
 
@@ -24,11 +26,11 @@ fn is_key(key: Str) -> Bool {
   Target.parse(key) is not none or key is "crc" | "name" | "platform" or extra_keys.has(key)
 }
 
-// Reads the pairs of any kind of line, as an amendment to the device's entry.
-fn parse_pairs(id: Str, fields: [Str]) -> Amendment {
+// Reads the pairs of any kind of line, as an amendment to the entries that it selects.
+fn parse_pairs(id: Str, fields: [Str]) -> (Selector, Amendment) {
   // Otherwise a new binding would come after the old one, and lose to it.
   claim if succeeds {
-    every binding in result.bindings { result.targets.has(binding.target) }
+    every binding in result.1.bindings { result.1.targets.has(binding.target) }
   }
 
   var targets = Set<Target>(), bindings = Set<Binding>(), others = Map<Text, Text>()
@@ -54,7 +56,7 @@ fn parse_pairs(id: Str, fields: [Str]) -> Amendment {
     }
   }
 
-  device = parse_device(id, others.get("crc"))
+  selector = parse_selector(id, others.get("crc"))
   name: Text? = others.get("name")
   if name == "" { fail Invalid { reason: "the name is empty" } }
   if name is some(text) and not is_name(text) {
@@ -62,16 +64,24 @@ fn parse_pairs(id: Str, fields: [Str]) -> Amendment {
   }
 
   others.retain((key, _) => extra_keys.has(key))
-  Amendment { device, name, targets: targets.keys(), bindings: bindings.keys(), extras: others }
+  (selector, Amendment { name, targets: targets.keys(), bindings: bindings.keys(), extras: others })
 }
 
 // A `crc` pair is another way to write the checksum that's part of an identifier.
-fn parse_device(id: Str, crc: Text?) -> Device {
-  device = Device.parse(id)
-    else fail Invalid { reason: "`{id}` isn't a device identifier of 32 hex digits" }
-  digits = crc else return device
+fn parse_selector(id: Str, crc: Text?) -> Selector {
+  selector = Selector.parse(id) else {
+    if id.has(':') {
+      fail Invalid { reason: "`{id}` isn't a selector like {selectors.forms}" }
+    }
+
+    fail Invalid { reason: "`{id}` isn't a device identifier of 32 hex digits" }
+  }
+
+  digits = crc else return selector
+  :exact(device) = selector
+    else fail Invalid { reason: "`crc:{digits}` needs one identifier, and not {selector}" }
   if digits.parse_digits(16) is some(number) and u16.of(number) is some(checksum) {
-    if device.with_checksum(checksum) is some(checked) { return checked }
+    if device.with_checksum(checksum) is some(checked) { return :exact(checked) }
   }
 
   fail Invalid { reason: "`crc:{digits}` isn't a checksum that fits {device}" }
@@ -88,24 +98,30 @@ fn parse_entry(fields: [Str]) -> Entry {
     fail Invalid { reason: "expected a device identifier, a name and bindings" }
   }
 
-  pairs = parse_pairs(fields[0], fields[2..])
-  Entry { device: pairs.device, name: fields[1], bindings: [] }.amended(pairs)
+  (selector, pairs) = parse_pairs(fields[0], fields[2..])
+  :exact(device) = selector
+    else fail Invalid { reason: "a full line needs one identifier, and not {selector}" }
+  Entry { device, name: fields[1], bindings: [] }.amended(pairs)
 }
 
-fn parse_removal(id: Str, fields: [Str]) -> Device {
-  pairs = parse_pairs(id, fields)
+fn parse_removal(id: Str, fields: [Str]) -> Selector {
+  (selector, pairs) = parse_pairs(id, fields)
   if pairs.name is not none or not pairs.targets.is_empty() or not pairs.extras.is_empty() {
     fail Invalid {
       reason: "a removal takes the whole entry. To unbind a control, write +ID,guide:",
     }
   }
 
-  pairs.device
+  selector
 }
 
 pub fn Change.parse(line: Str) -> Change {
   fields = line.split(',').map(field => field.trim())
-  if fields[0].strip_prefix("+") is some(id) { return :amend(parse_pairs(id, fields[1..])) }
+  if fields[0].strip_prefix("+") is some(id) {
+    (selector, amendment) = parse_pairs(id, fields[1..])
+    return :amend(selector, amendment)
+  }
+
   if fields[0].strip_prefix("-") is some(id) { return :remove(parse_removal(id, fields[1..])) }
   :put(parse_entry(fields))
 }

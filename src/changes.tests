@@ -37,6 +37,12 @@ test "a line that can't be understood is refused with the reason" {
     ("+{id},name:", "the name is empty"),
     ("+{id},name:a:b0", "the name `a:b0` looks like a pair"),
     ("-{id},guide:", "a removal takes the whole entry. To unbind a control, write +ID,guide:"),
+    ("+vendor:45e,a:b0", "`vendor:45e` isn't a selector like ID, model:ID or vendor:057e"),
+    ("model:{id},Pad,a:b0", "a full line needs one identifier, and not model:{id}"),
+    ("vendor:045e,Pad,a:b0", "a full line needs one identifier, and not vendor:045e"),
+    ("+model:{id},crc:81b9,a:b0", "`crc:81b9` needs one identifier, and not model:{id}"),
+    ("-vendor:045e,crc:0000", "`crc:0000` needs one identifier, and not vendor:045e"),
+    ("-vendor:045e,crc:", "`crc:` needs one identifier, and not vendor:045e"),
   )
   expect Change.parse(line) fails Invalid { reason }
 }

@@ -28,7 +28,6 @@ pub fn Entry.conditions(self) -> Map<Text, Text> {
 }
 
 pub data Amendment {
-  device: Device,
   name: Text?,
   // Every target that the line names, including those that it binds to nothing.
   targets: List<Target>,

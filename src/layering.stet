@@ -13,22 +13,48 @@ pub spec fn change_in(line: [u8], platform: Text?) -> Change? {
   Change.parse(sources.decode(bytes)) catch _ { none }
 }
 
-// The change corrects an entry that isn't there, or just half of a stick that's bound whole.
-pub spec fn is_refused(change: Change, before: Entry?) -> Bool {
-  entry = before else return change is not :put(_)
-  change is :amend(amendment) and splits_a_stick(amendment, entry)
+// The change is aimed at the device's entry, and names just half of a stick that's bound whole.
+pub spec fn is_in_the_way(before: Entry?, change: Change, device: Device) -> Bool {
+  change.is_aimed_at(device)
+    and before is some(entry)
+    and change is :amend(_, amendment)
+    and splits_a_stick(amendment, entry)
 }
 
+// After the earlier lists and these lines, the change is a correction that covers no entry, or that
+// any one entry is in the way of.
+pub spec fn is_refused(
+  change: Change,
+  earlier: [Source],
+  lines: [List<u8>],
+  platform: Text?,
+) -> Bool {
+  decreases (earlier.size, 2 * lines.size + 2)
+
+  covers_an_entry = any device: Device {
+    change.is_aimed_at(device) and after_lines(earlier, lines, platform, device) is not none
+  }
+
+  is_blocked = any device: Device {
+    is_in_the_way(after_lines(earlier, lines, platform, device), change, device)
+  }
+
+  change is not :put(_) and (not covers_an_entry or is_blocked)
+}
+
+// What a change that isn't refused makes of one device's entry. Which selector aimed it there makes
+// no difference.
 pub spec fn after_change(before: Entry?, change: Change?, device: Device) -> Entry? {
   opaque
-  match change {
-    some(:put(entry)) if entry.device == device => entry
-    some(:amend(amendment)) if amendment.device == device => {
+  asked = change else return before
+  if not asked.is_aimed_at(device) { return before }
+  match asked {
+    :put(entry) => entry
+    :amend(_, amendment) => {
       entry = try before
       entry.amended(amendment) catch _ { entry }
     }
-    some(:remove(removed)) if removed == device => none
-    else => before
+    :remove(_) => none
   }
 }
 
@@ -39,11 +65,16 @@ pub spec fn after_lines(
   platform: Text?,
   device: Device,
 ) -> Entry? {
-  decreases (earlier.size, lines.size + 1)
+  decreases (earlier.size, 2 * lines.size + 1)
 
   last = lines.last() else return after_lists(earlier, platform, device)
   before = after_lines(earlier, lines[..lines.size - 1], platform, device)
-  after_change(before, change_in(last, platform), device)
+  change = change_in(last, platform)
+  if change is some(asked) and is_refused(asked, earlier, lines[..lines.size - 1], platform) {
+    return before
+  }
+
+  after_change(before, change, device)
 }
 
 pub spec fn after_lists(lists: [Source], platform: Text?, device: Device) -> Entry? {
@@ -72,7 +103,7 @@ pub spec fn is_invalid(earlier: [Source], lines: [List<u8>], index: Int, platfor
   opaque
   line = lines.get(index) else return false
   change = change_in(line, platform) else return is_unreadable(line, platform)
-  is_refused(change, after_lines(earlier, lines[..index], platform, change.device()))
+  is_refused(change, earlier, lines[..index], platform)
 }
 
 pub spec fn is_reported(list: Source, index: Int, problems: [Problem]) -> Bool {
@@ -83,38 +114,40 @@ pub spec fn is_reported(list: Source, index: Int, problems: [Problem]) -> Bool {
 
 spec fn leaves_alone(lines: [List<u8>], platform: Text?, device: Device) -> Bool {
   every line in lines {
-    if change_in(line, platform) is some(change) { change.device() != device }
+    if change_in(line, platform) is some(change) { not change.is_aimed_at(device) }
   }
 }
 
-// The last line that names a device has its way unless it's refused, whatever else the lists hold.
+// The last line that's aimed at a device has its way unless it's refused, whatever else the lists
+// hold.
 pub proof fn the_last_line_wins(
   lists: [Source],
   n: Int,
   index: Int,
   platform: Text?,
   change: Change,
+  device: Device,
 ) {
   require 0 <= n < lists.size, 0 <= index < lists[n].lines.size
-  require identical(change_in(lists[n].lines[index], platform), change)
-  require leaves_alone(lists[n].lines[index + 1..], platform, change.device())
-  require every later in lists[n + 1..] { leaves_alone(later.lines, platform, change.device()) }
+  require identical(change_in(lists[n].lines[index], platform), change), change.is_aimed_at(device)
+  require leaves_alone(lists[n].lines[index + 1..], platform, device)
+  require every later in lists[n + 1..] { leaves_alone(later.lines, platform, device) }
 
-  spec before = after_lines(lists[..n], lists[n].lines[..index], platform, change.device())
-  spec merged = after_lists(lists, platform, change.device())
+  spec before = after_lines(lists[..n], lists[n].lines[..index], platform, device)
+  spec merged = after_lists(lists, platform, device)
   claim if change is :put(entry) { identical(merged, entry) }
   claim if change is :remove(_) { merged is none }
-  claim if change is :amend(amendment)
+  claim if change is :amend(_, amendment)
       and before is some(entry)
-      and not is_refused(change, before) {
+      and not is_refused(change, lists[..n], lists[n].lines[..index], platform) {
     identical(merged, entry.amended(amendment))
   }
 
-  other_lists_change_nothing(lists, n + 1, platform, change.device())
-  other_lines_change_nothing(lists[..n], lists[n].lines, index + 1, platform, change.device())
+  other_lists_change_nothing(lists, n + 1, platform, device)
+  other_lines_change_nothing(lists[..n], lists[n].lines, index + 1, platform, device)
 }
 
-// A device that the corrections don't name keeps what the first lists gave it.
+// A device that the corrections aren't aimed at keeps what the first lists gave it.
 pub proof fn other_lists_change_nothing(
   lists: [Source],
   count: Int,

@@ -5,6 +5,7 @@ import server/scenarios {
 }
 
 const pad = "030000005e0400008e02000014010000"
+const older = "030000005e0400008e02000010010000"
 const stick = "03000000790000000600000010010000"
 
 const community = """
@@ -336,6 +337,88 @@ test "a warning of conditions is settled by how the device ends up" with scenari
   })
 }
 
+test "a correction reaches each covered entry that exists at that point" with scenarios {
+  with_tool(() => {
+    write_file(
+      "pads",
+      """
+        030000005e0400008e02000010010000,Old,lefty:a1,a:b0,platform:Linux,
+        03000000790000000600000010010000,Generic,a:b2,platform:Linux,
+        0300b9815e0400008e02000014010000,Checked,lefty:a1,a:b0,platform:Linux,
+        050000005e0400008e02000014010000,Wireless,lefty:a1,a:b0,platform:Linux,
+
+        """,
+    )
+    write_file(
+      "patch",
+      """
+        +model:030000005e0400008e02000015010000,lefty:a1~
+        -vendor:0079
+        +030000005e0400008e02000010010000,lefty:a4
+        030000005e0400008e02000014010000,New,lefty:a1,a:b0
+
+        """,
+    )
+    expect run_command("build pads patch") == CommandResult {
+      stdout: """
+        030000005e0400008e02000010010000,Old,a:b0,lefty:a4,platform:Linux,
+        0300b9815e0400008e02000014010000,Checked,a:b0,lefty:a1~,platform:Linux,
+        050000005e0400008e02000014010000,Wireless,lefty:a1,a:b0,platform:Linux,
+        030000005e0400008e02000014010000,New,lefty:a1,a:b0,platform:Linux,
+
+        """,
+    }
+  })
+}
+
+test "a skipped line that one covered entry refuses changes none of them" with scenarios {
+  with_tool(() => {
+    pads = """
+      {older},Old,a:b0,+leftx:+a0,-leftx:-a0,platform:Linux,
+      {pad},New,a:b0,leftx:a0,platform:Linux,
+
+      """
+    write_file("pads", pads)
+    write_file("patch", "+model:{older},a:b5,+leftx:b4\n")
+    expect run_command("build pads patch --skip-invalid") == CommandResult {
+      stdout: pads,
+      stderr: "patch:1: {pad}: `leftx:a0` binds the whole axis. Name both halves, or add `leftx:` to unbind it\n",
+    }
+  })
+}
+
+test "a selector's line is the last change of each entry that it covers" with scenarios {
+  with_tool(() => {
+    write_file(
+      "pads",
+      """
+        {older},Old,a:b0,back:b8,platform:Linux,
+        {pad},New,a:b0,back:b6,platform:Linux,
+        {stick},Generic,a:b0,back:b8,platform:Linux,
+
+        """,
+    )
+    write_file("patch", "+vendor:045e,guide:b8\n+vendor:5e04,guide:\n")
+    expect run_command("check pads patch --skip-invalid") == CommandResult {
+      exit_code: 1,
+      stdout: "patch:1: Old: back:b8 and guide:b8 compete for one input\n",
+      stderr: "patch:2: vendor:5e04 has no entry to amend\n",
+    }
+
+    write_file("patch", "+vendor:045e,b:b1\n{pad},New,hint:A\n")
+    expect run_command("build pads patch").stderr == replaces("patch:2", "patch:1")
+
+    // The second removal doesn't cover the entry that's already gone.
+    write_file("patch", "-{older}\n-model:{older}\n")
+    expect run_command("explain {pad} pads patch").stdout == """
+      {pad} receives no entry
+      not {older}: removed at patch:1
+      not {pad}: removed at patch:2
+
+      """
+  })
+}
+
 test "conflicts fail a check, and are warnings in a build" with scenarios {
   with_tool(() => {
     expect run_command("check community") == CommandResult {}
@@ -432,7 +515,6 @@ test "an invalid swap always stops the run" with scenarios {
 
 test "an explanation has the entry's history, and the entries that lost" with scenarios {
   with_tool(() => {
-    older = "030000005e0400008e02000010010000"
     checked = "0300b9815e0400008e02000014010000"
     write_file("first", "{older},Older,a:b0\n{checked},Checked,a:b0\n")
     write_file("patch", "+{pad},guide:b1\n")
