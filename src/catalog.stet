@@ -2,7 +2,7 @@
 import ./changes { Change }
 import ./devices { Device }
 import ./entries { Amendment, Entry, splits_a_stick }
-import ./layouts { Swap }
+import ./layouts { Section, swaps_for }
 import ./layering {
   after_change, after_lines, after_lists, base_has_an_entry, change_in, is_invalid, is_reported,
   is_unreadable,
@@ -27,7 +27,7 @@ pub type Catalog {
   // The platform as it's spelled by the first line that names one and is applied.
   named_platform: Text? = none,
   // It's applied to entries on their way out, so that corrections are in the lists' own terms.
-  pub readonly layout: List<Swap>,
+  pub readonly layout: List<Section>,
   // Whether the first list, by itself, left any device with an entry.
   pub readonly base_has_entries: Bool = false,
   // In the order in which the devices were first listed.
@@ -150,12 +150,12 @@ fn Catalog.apply(edit self, change: Change, place: Place) {
   }
 }
 
-// Whether `listed` is its device's merged entry, with the layout applied and nothing else changed.
+// Whether `listed` is its device's merged entry, with its swaps applied and nothing else changed.
 pub spec fn Catalog.lists(self, listed: Entry) -> Bool {
   @entry(listed.device) is some(entry)
     and listed.name == entry.name
     and identical(listed.extras, entry.extras)
-    and layouts.is_composed(listed.bindings, entry.bindings, @layout)
+    and layouts.is_composed(listed.bindings, entry.bindings, swaps_for(@layout, listed.device))
 }
 
 pub fn Catalog.entries(self) -> List<Entry> {
@@ -174,7 +174,7 @@ pub fn Catalog.entries(self) -> List<Entry> {
 
   @slots.filter_map((_, slot) => {
     entry = try slot.entry
-    Entry { ..entry, bindings: layouts.compose(entry.bindings, @layout) }
+    Entry { ..entry, bindings: layouts.compose(entry.bindings, swaps_for(@layout, entry.device)) }
   })
 }
 
@@ -242,7 +242,7 @@ fn Catalog.add_line(edit self, line: [u8], place: Place) {
 pub fn merge(
   lists: [Source],
   platform: Text? = none,
-  layout: [Swap] = [],
+  layout: [Section] = [],
 ) -> (Catalog, List<Problem>) {
   claim result.0.platform == platform and result.0.layout == layout
   claim result.0.base_has_entries == base_has_an_entry(lists, platform)

@@ -1,5 +1,8 @@
 // A handheld's own layout is a sequence of swaps, so it can move a binding but never lose one.
+// A `for` line aims the swaps below it at some of the entries.
 import ./bindings { Binding, Control, Target }
+import ./devices { Device }
+import ./selectors { Selector }
 import ./sources { Invalid, Problem, Source }
 
 // A stick's axis may be bound in halves, which no other control could take over.
@@ -31,18 +34,68 @@ pub Swap is FromText {
   }
 }
 
-// Each line of a layout file is like `swap a b`.
-pub fn parse(source: Source) -> (List<Swap>, List<Problem>) {
-  var swaps = List<Swap>()
+// A `for` line, and the swaps that it governs.
+pub data Section {
+  // It's none for `all`.
+  chosen: List<Selector>? = none,
+  excepted: List<Selector> = [],
+  swaps: List<Swap> = [],
+}
+
+fn malformed_for() -> Invalid {
+  Invalid {
+    reason: "expected `for`, then `all` or selectors, and optionally `except` and selectors",
+  }
+}
+
+fn parse_selectors(words: [Str]) -> List<Selector> {
+  if words.is_empty() { fail malformed_for() }
+  words.map(word => {
+    if word is "all" | "except" { fail malformed_for() }
+    Selector.parse(word) else fail selectors.malformed(word)
+  })
+}
+
+// Reads the words after `for`.
+fn parse_section(words: [Str]) -> Section {
+  var section = Section {}
+  end = words.find("except") else words.size
+  if words[..end] is not ["all"] { section.chosen = parse_selectors(words[..end]) }
+  if end < words.size { section.excepted = parse_selectors(words[end + 1..]) }
+  section
+}
+
+// Each line of a layout file is like `swap a b` or `for all except vendor:057e`.
+pub fn parse(source: Source) -> (List<Section>, List<Problem>) {
+  // The swaps above the first `for` apply to every entry.
+  var layout: List<Section> = [Section {}]
   problems = source.each_line(line => {
-    if line.words().list() is ["swap", first, second] and parse_swap(first, second) is some(found) {
-      swaps.push(found)
+    words = line.words().list()
+    if words is ["for", ..] {
+      layout.push(parse_section(words[1..]))
+    } else if words is ["swap", first, second] and parse_swap(first, second) is some(found) {
+      layout[layout.size - 1].swaps.push(found)
     } else {
       fail Invalid { reason: "expected a line like `swap a b`, with {swap_rule}" }
     }
   })
 
-  (swaps, problems)
+  (layout, problems)
+}
+
+fn Section.applies_to(self, device: Device) -> Bool {
+  is_chosen = @chosen?.any(selector => selector.covers(device)) else true
+  is_chosen and not @excepted.any(selector => selector.covers(device))
+}
+
+// The swaps that the device's own entry gets, in order.
+pub fn swaps_for(layout: [Section], device: Device) -> List<Swap> {
+  var swaps = List<Swap>()
+  for section in layout {
+    if section.applies_to(device) { swaps.extend(section.swaps) }
+  }
+
+  swaps
 }
 
 fn Swap.moved(self, binding: Binding) -> Binding {

@@ -6,9 +6,9 @@ fn source(text: Str) -> Source {
 
 fn composed(pairs: Str, layout: Str) -> Text {
   :put(entry) = Change.parse("xinput,Pad,{pairs}") else panic("not a whole entry")
-  (swaps, problems) = parse(source(layout))
+  (sections, problems) = parse(source(layout))
   expect problems.is_empty()
-  compose(entry.bindings, swaps).map(binding => "{binding}").join(",")
+  compose(entry.bindings, swaps_for(sections, entry.device)).map(binding => "{binding}").join(",")
 }
 
 test "a swap exchanges two controls, even if one is unbound" {
@@ -25,6 +25,34 @@ test "swaps are applied in order" {
 test "a swap that makes no sense is a problem" {
   line = each("swap a a", "swap a leftx", "swap a q", "swap a", "swap a b x", "a b")
   expect parse(source(line)).1.size == 1
+}
+
+test "a `for` governs the swaps up to the next, once for each entry" {
+  (aim, expected) = each(
+    ("all", "x:b0,a:b1"),
+    ("xinput model:xinput XINPUT", "x:b0,a:b1"),
+    ("vendor:045e\txinput  except vendor:057e", "x:b0,a:b1"),
+    ("vendor:045e", "a:b0,x:b1"),
+    ("all except vendor:045e xinput", "a:b0,x:b1"),
+    ("xinput except xinput", "a:b0,x:b1"),
+  )
+  expect composed("a:b0,b:b1", "for {aim}\nswap a b\nfor all\nswap b x") == expected
+}
+
+test "a malformed `for` is a problem" {
+  form = "expected `for`, then `all` or selectors, and optionally `except` and selectors"
+  (line, reason) = each(
+    ("for", form),
+    ("for except xinput", form),
+    ("for all except", form),
+    ("for all xinput", form),
+    ("for xinput all", form),
+    ("for xinput except all", form),
+    ("for all except xinput except xinput", form),
+    ("for ALL", "`ALL` isn't a selector like ID, model:ID or vendor:057e"),
+    ("for all except vendor:57e", "`vendor:57e` isn't a selector like ID, model:ID or vendor:057e"),
+  )
+  expect parse(source(line)).1.map(problem => "{problem}") == ["layout:1: {reason}"]
 }
 
 test "a layout is undone by its swaps in reverse" (bindings: List<Binding>, layout: List<Swap>) {

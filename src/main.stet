@@ -7,7 +7,7 @@ import ./catalog { Catalog, merge }
 import ./conflicts
 import ./devices { Device }
 import ./layering { base_has_an_entry }
-import ./layouts { Swap }
+import ./layouts { Section, Swap }
 import ./platforms { Platform, Tally }
 import ./reports
 import ./samples
@@ -93,13 +93,13 @@ fn check_platforms(lists: [Source], wanted: Platform?) {
   if not left_out.is_empty() { warn("padlist: left out {listed(left_out)}") }
 }
 
-// An invalid line here would affect every entry, so it can't be skipped.
-fn read_layout(file: cli.File?) -> List<Swap> {
+// An invalid line here could affect every entry, so it can't be skipped.
+fn read_layout(file: cli.File?) -> List<Section> {
   named = file else return []
-  (swaps, problems) = layouts.parse(read_source(named.path()))
+  (layout, problems) = layouts.parse(read_source(named.path()))
   warn_of(problems)
   if not problems.is_empty() { fail Failure.bad_input("stopped by an invalid layout") }
-  swaps
+  layout
 }
 
 // The format has no end mark, so these are the only signs that the base's download failed.
@@ -131,7 +131,7 @@ fn load(options: Options, lists: Lists, needs_base: Bool = false) -> Catalog {
     }
   }
 
-  layout = read_layout(options.layout) + options.swap
+  layout = read_layout(options.layout) + [Section { swaps: options.swap }]
   layers = lists.map(list => read_source(list.path()))
   (catalog, problems) = merge(layers, options.platform, layout)
 

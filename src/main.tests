@@ -473,6 +473,103 @@ test "the layout comes after the corrections, and --swap after the layout" with 
   })
 }
 
+test "swaps above the first `for` and in --swap reach every entry" with scenarios {
+  with_tool(() => {
+    write_file(
+      "pads",
+      """
+        030000005e0400008e02000014010000,Xbox,a:b0,b:b1,x:b2,y:b3,start:b7,platform:Linux,
+        030000007e0500000920000011810000,Switch Pro,a:b0,b:b1,x:b2,y:b3,start:b9,platform:Linux,
+        03000000790000000600000010010000,Generic,a:b0,b:b1,x:b2,y:b3,platform:Linux,
+
+        """,
+    )
+    handheld = "19000000010000000100000001010000"
+    write_file("own", "{handheld},Handheld,a:b0,b:b1,x:b2,y:b3,platform:Linux,\n")
+    write_file(
+      "layout",
+      """
+        swap start back
+        for {handheld} vendor:045e
+        swap x y
+        for all except vendor:057e
+        swap a b
+
+        """,
+    )
+    expect run_command("build pads own --layout layout --swap back=guide") == CommandResult {
+      stdout: """
+        030000005e0400008e02000014010000,Xbox,b:b0,a:b1,y:b2,x:b3,guide:b7,platform:Linux,
+        030000007e0500000920000011810000,Switch Pro,a:b0,b:b1,x:b2,y:b3,guide:b9,platform:Linux,
+        03000000790000000600000010010000,Generic,b:b0,a:b1,x:b2,y:b3,platform:Linux,
+        {handheld},Handheld,b:b0,a:b1,y:b2,x:b3,platform:Linux,
+
+        """,
+    }
+  })
+}
+
+test "an entry gets a swap once, however many selectors cover it" with scenarios {
+  with_tool(() => {
+    wireless = "050000005e0400008e02000014010000"
+    write_file(
+      "pads",
+      """
+        {older},Old,a:b0,b:b1,x:b2,y:b3,platform:Linux,
+        {pad},New,a:b0,b:b1,x:b2,y:b3,platform:Linux,
+        {wireless},Wireless,a:b0,b:b1,x:b2,y:b3,platform:Linux,
+
+        """,
+    )
+    write_file(
+      "layout",
+      """
+        for vendor:045E model:030000005e0400008e02000015010000 {older}
+        swap a b
+        for {wireless}
+        for model:{older} except {pad}
+        swap b x
+
+        """,
+    )
+    expect run_command("build pads --layout layout") == CommandResult {
+      stdout: """
+        {older},Old,x:b0,a:b1,b:b2,y:b3,platform:Linux,
+        {pad},New,b:b0,a:b1,x:b2,y:b3,platform:Linux,
+        {wireless},Wireless,b:b0,a:b1,x:b2,y:b3,platform:Linux,
+
+        """,
+    }
+  })
+}
+
+test "a device that receives another revision's entry gets that entry's swaps" with scenarios {
+  with_tool(() => {
+    write_file(
+      "pads",
+      """
+        {older},Old,a:b0,b:b1,x:b2,y:b3,lefty:a1,platform:Linux,
+        {pad},New,a:b0,b:b1,x:b2,y:b3,lefty:a1,platform:Linux,
+
+        """,
+    )
+    write_file("patch", "+model:{pad},lefty:a1~\n")
+    write_file("layout", "for {pad}\nswap x y\nfor {older}\nswap a b\n")
+    newer = "030000005e0400008e02000015010000"
+    expect run_command("explain {newer} pads patch --layout layout") == CommandResult {
+      stdout: """
+        {newer} receives Old: a match that ignores the revision
+          added at pads:1
+          amended at patch:1
+          swapped a=b
+          {older},Old,b:b0,a:b1,x:b2,y:b3,lefty:a1~,platform:Linux,
+        not {pad} (New, patch:1): as good a match, but later in the list
+
+        """,
+    }
+  })
+}
+
 test "the same swap twice restores the list, in one run or in two" with scenarios {
   with_tool(() => {
     expect run_command("build community fixes --swap a=b --swap b=a").stdout == merged
@@ -586,6 +683,15 @@ test "show prints the covered entries as they would be built" with scenarios {
     expect run_command("show vendor:057E pads --swap a=b") == CommandResult {
       stdout: """
         050000007e0500000920000001800000,Wireless Pro,b:b0,a:b1,platform:Linux,
+        030000007e0500000920000011810000,Switch Pro,b:b0,a:b1,platform:Linux,
+
+        """,
+    }
+
+    write_file("layout", "for model:030000007e0500000920000011810000\nswap a b\n")
+    expect run_command("show vendor:057E pads --layout layout") == CommandResult {
+      stdout: """
+        050000007e0500000920000001800000,Wireless Pro,a:b0,b:b1,platform:Linux,
         030000007e0500000920000011810000,Switch Pro,b:b0,a:b1,platform:Linux,
 
         """,

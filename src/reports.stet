@@ -3,6 +3,7 @@ import ./catalog { Catalog }
 import ./conflicts { Conflict }
 import ./devices { Device }
 import ./entries { Entry }
+import ./layouts
 import ./matching { Match }
 
 pub fn displacement_lines(catalog: Catalog) -> List<Text> {
@@ -56,7 +57,10 @@ fn describe_choice(catalog: Catalog, chosen: Match) -> List<Text> {
     lines.push("  {event.action.name} at {event.place}")
   }
 
-  for exchange in catalog.layout { lines.push("  swapped {exchange}") }
+  for exchange in layouts.swaps_for(catalog.layout, chosen.entry.device) {
+    lines.push("  swapped {exchange}")
+  }
+
   lines.push("  {chosen.entry.line(catalog.written_platform())}")
   for conflict in conflicts.find(chosen.entry.bindings) { lines.push("  conflict: {conflict}") }
   lines

@@ -5,10 +5,11 @@
 //     vendor:057e    each entry of that vendor, on any bus
 import codec
 import ./devices { Device }
+import ./sources { Invalid }
 
 pub type Selector = exact(Device) | model(Device) | vendor(u16)
 
-pub const forms = "ID, model:ID or vendor:057e"
+const forms = "ID, model:ID or vendor:057e"
 
 pub fn Selector.covers(self, listed: Device) -> Bool {
   match self {
@@ -27,6 +28,10 @@ pub fn Selector.parse(text: Str) -> Selector? {
   }
 
   :exact(try Device.parse(text))
+}
+
+pub fn malformed(text: Str) -> Invalid {
+  Invalid { reason: "`{text}` isn't a selector like {forms}" }
 }
 
 pub Selector is Shown {
