@@ -178,6 +178,23 @@ pub fn Catalog.entries(self) -> List<Entry> {
   })
 }
 
+// A selector of the layout that covers no entry is probably mistyped.
+pub fn Catalog.layout_problems(self) -> List<Problem> {
+  var problems = List<Problem>()
+  for section in @layout {
+    for mention in section.mentions() {
+      if @covered(mention.selector).is_empty() {
+        problems.push(Problem {
+          place: mention.place,
+          reason: "{mention.spelling} covers no entry",
+        })
+      }
+    }
+  }
+
+  problems
+}
+
 // The entry that a device receives.
 pub fn Catalog.choose(self, device: Device) -> Match? {
   claim if result is some(chosen) { @lists(chosen.entry) and suits(chosen.entry.device, device) }

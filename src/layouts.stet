@@ -3,7 +3,7 @@
 import ./bindings { Binding, Control, Target }
 import ./devices { Device }
 import ./selectors { Selector }
-import ./sources { Invalid, Problem, Source }
+import ./sources { Invalid, Place, Problem, Source }
 
 // A stick's axis may be bound in halves, which no other control could take over.
 fn can_swap(first: Control, second: Control) -> Bool {
@@ -34,13 +34,18 @@ pub Swap is FromText {
   }
 }
 
+// A selector in a `for` line, with what a message needs to point to it.
+pub data Mention { selector: Selector, spelling: Text, place: Place }
+
 // A `for` line, and the swaps that it governs.
 pub data Section {
   // It's none for `all`.
-  chosen: List<Selector>? = none,
-  excepted: List<Selector> = [],
+  chosen: List<Mention>? = none,
+  excepted: List<Mention> = [],
   swaps: List<Swap> = [],
 }
+
+pub fn Section.mentions(self) -> List<Mention> { (@chosen else []) + @excepted }
 
 fn malformed_for() -> Invalid {
   Invalid {
@@ -48,20 +53,21 @@ fn malformed_for() -> Invalid {
   }
 }
 
-fn parse_selectors(words: [Str]) -> List<Selector> {
+fn parse_selectors(words: [Str], place: Place) -> List<Mention> {
   if words.is_empty() { fail malformed_for() }
   words.map(word => {
     if word is "all" | "except" { fail malformed_for() }
-    Selector.parse(word) else fail selectors.malformed(word)
+    selector = Selector.parse(word) else fail selectors.malformed(word)
+    Mention { selector, spelling: word, place }
   })
 }
 
 // Reads the words after `for`.
-fn parse_section(words: [Str]) -> Section {
+fn parse_section(words: [Str], place: Place) -> Section {
   var section = Section {}
   end = words.find("except") else words.size
-  if words[..end] is not ["all"] { section.chosen = parse_selectors(words[..end]) }
-  if end < words.size { section.excepted = parse_selectors(words[end + 1..]) }
+  if words[..end] is not ["all"] { section.chosen = parse_selectors(words[..end], place) }
+  if end < words.size { section.excepted = parse_selectors(words[end + 1..], place) }
   section
 }
 
@@ -69,10 +75,10 @@ fn parse_section(words: [Str]) -> Section {
 pub fn parse(source: Source) -> (List<Section>, List<Problem>) {
   // The swaps above the first `for` apply to every entry.
   var layout: List<Section> = [Section {}]
-  problems = source.each_line(line => {
+  problems = source.each_line((index, line) => {
     words = line.words().list()
     if words is ["for", ..] {
-      layout.push(parse_section(words[1..]))
+      layout.push(parse_section(words[1..], source.place(index)))
     } else if words is ["swap", first, second] and parse_swap(first, second) is some(found) {
       layout[layout.size - 1].swaps.push(found)
     } else {
@@ -84,8 +90,8 @@ pub fn parse(source: Source) -> (List<Section>, List<Problem>) {
 }
 
 fn Section.applies_to(self, device: Device) -> Bool {
-  is_chosen = @chosen?.any(selector => selector.covers(device)) else true
-  is_chosen and not @excepted.any(selector => selector.covers(device))
+  is_chosen = @chosen?.any(mention => mention.selector.covers(device)) else true
+  is_chosen and not @excepted.any(mention => mention.selector.covers(device))
 }
 
 // The swaps that the device's own entry gets, in order.

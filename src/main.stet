@@ -93,12 +93,14 @@ fn check_platforms(lists: [Source], wanted: Platform?) {
   if not left_out.is_empty() { warn("padlist: left out {listed(left_out)}") }
 }
 
+const invalid_layout = "stopped by an invalid layout"
+
 // An invalid line here could affect every entry, so it can't be skipped.
 fn read_layout(file: cli.File?) -> List<Section> {
   named = file else return []
   (layout, problems) = layouts.parse(read_source(named.path()))
   warn_of(problems)
-  if not problems.is_empty() { fail Failure.bad_input("stopped by an invalid layout") }
+  if not problems.is_empty() { fail Failure.bad_input(invalid_layout) }
   layout
 }
 
@@ -125,6 +127,7 @@ fn load(options: Options, lists: Lists, needs_base: Bool = false) -> Catalog {
     }
   }
 
+  claim if succeeds { result.layout_problems().is_empty() }
   claim if succeeds and needs_base {
     any merge(layers, platform, _) returned _ {
       base_has_an_entry(layers, platform) and not layers[0].ends_mid_line
@@ -141,12 +144,15 @@ fn load(options: Options, lists: Lists, needs_base: Bool = false) -> Catalog {
 
   check_platforms(layers, options.platform)
   warn_of(problems)
+  layout_problems = catalog.layout_problems()
+  warn_of(layout_problems)
   if not problems.is_empty() and not options.skip_invalid {
     count = problems.size.with_noun("invalid line", "invalid lines")
     fail Failure.bad_input("stopped by {count} (see --skip-invalid)")
   }
 
   if flaw is not none { fail Failure.bad_input("stopped by an unusable base") }
+  if not layout_problems.is_empty() { fail Failure.bad_input(invalid_layout) }
   catalog
 }
 

@@ -610,6 +610,56 @@ test "an invalid swap always stops the run" with scenarios {
   })
 }
 
+test "a layout that's malformed or aimed at nothing stops every command" with scenarios {
+  command = each("build -o out", "check", "show {pad}", "explain {pad}", "translate {pad}")
+  (aim, reason) = each(
+    ("all except vendor:057e", "vendor:057e covers no entry"),
+    ("{pad} vendor:057E", "vendor:057E covers no entry"),
+    ("{older}", "{older} covers no entry"),
+    ("model:045e", "`model:045e` isn't a selector like ID, model:ID or vendor:057e"),
+  )
+  with_tool(() => {
+    write_file(
+      "pads",
+      """
+        030000005e0400008e02000014010000,Xbox,a:b0,b:b1,x:b2,y:b3,platform:Linux,
+        030000007e0500000920000011810000,Switch Pro,a:b0,b:b1,x:b2,y:b3,platform:Linux,
+
+        """,
+    )
+    write_file("patch", "-model:030000007e0500000920000011810000\n")
+    write_file("layout", "# A is on the right.\nfor {aim}\n{each("swap a b\n", "")}")
+    expect run_command("{command} pads patch --layout layout --skip-invalid")
+      == refused("layout:2: {reason}\npadlist: stopped by an invalid layout\n")
+    expect read_file("out") == "last list\n"
+  })
+}
+
+test "a selector that covers nothing is reported after the line that may be why" with scenarios {
+  with_tool(() => {
+    write_file("own", "xinput,Handheld,q:b0\n")
+    write_file("layout", "for xinput model:xinput\n")
+    expect run_command("build community own --layout layout") == refused("""
+      own:1: `q` isn't a control
+      layout:1: xinput covers no entry
+      layout:1: model:xinput covers no entry
+      padlist: stopped by 1 invalid line (see --skip-invalid)
+
+      """)
+  })
+}
+
+test "a `for` needn't apply to any entry, if each of its selectors covers one" with scenarios {
+  with_tool(() => {
+    write_file("layout", "for {pad} except vendor:045e\nswap a b\n")
+    expect run_command("build community fixes --layout layout") == CommandResult { stdout: merged }
+
+    write_file("empty", "")
+    write_file("layout", "for all\nswap a b\n")
+    expect run_command("check empty --layout layout") == CommandResult {}
+  })
+}
+
 test "an explanation has the entry's history, and the entries that lost" with scenarios {
   with_tool(() => {
     checked = "0300b9815e0400008e02000014010000"

@@ -52,7 +52,7 @@ fn describe(bindings: [Binding], sample: [Reading]) -> Text {
 // Returns a line for each valid sample, and a problem for each of the others.
 pub fn translate(bindings: [Binding], samples: Source) -> (List<Text>, List<Problem>) {
   var lines = List<Text>()
-  problems = samples.each_line(line => {
+  problems = samples.each_line((_, line) => {
     lines.push("{line.words().list().join(" ")} -> {describe(bindings, parse_sample(line))}")
   })
 

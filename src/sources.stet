@@ -48,12 +48,13 @@ pub fn decode(line: [u8]) -> Str {
   line.utf8() else fail Invalid { reason: "the line isn't UTF-8" }
 }
 
-// Calls `handle` for each line that says something, and returns a problem for each that's invalid.
-pub fn Source.each_line(self, handle: fn(Str) fails Invalid) -> List<Problem> {
+// Calls `handle` with the index and text of each line that says something. Returns a problem for
+// each that's invalid.
+pub fn Source.each_line(self, handle: fn(Int, Str) fails Invalid) -> List<Problem> {
   var problems = List<Problem>()
   for index, line in @lines {
     {
-      if content(line) is some(bytes) { handle(decode(bytes)) }
+      if content(line) is some(bytes) { handle(index, decode(bytes)) }
     } catch e {
       problems.push(Problem { place: @place(index), reason: e.reason })
     }

@@ -1,7 +1,7 @@
 // Returns the lines that are handled, and then the problems.
 fn read_all(lines: [List<u8>]) -> List<Text> {
   var handled = List<Text>()
-  problems = Source { name: "list", lines }.each_line(line => {
+  problems = Source { name: "list", lines }.each_line((_, line) => {
     if line == "bad" { fail Invalid { reason: "it's bad" } }
     handled.push(line)
   })
