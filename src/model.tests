@@ -3,21 +3,60 @@
 import server/scenarios { CommandResult, read_file, run_command, write_file }
 import ./main
 
-table Pad        | product: Str | revision: Str | is_checked: Bool {
-  first          | "8e02"       | "1001"        | false
-  second         | "8e02"       | "1401"        | false
-  third          | "8e02"       | "2001"        | false
-  first_checked  | "8e02"       | "1001"        | true
-  second_checked | "8e02"       | "1401"        | true
-  rival          | "8f02"       | "1401"        | false
+table Pad        | bus: Str | vendor: Str | product: Str | revision: Str | is_checked: Bool {
+  first          | "03"     | "045e"      | "8e02"       | "1001"        | false
+  second         | "03"     | "045e"      | "8e02"       | "1401"        | false
+  third          | "03"     | "045e"      | "8e02"       | "2001"        | false
+  first_checked  | "03"     | "045e"      | "8e02"       | "1001"        | true
+  second_checked | "03"     | "045e"      | "8e02"       | "1401"        | true
+  rival          | "03"     | "045e"      | "8f02"       | "1401"        | false
+  wireless       | "05"     | "045e"      | "8e02"       | "1401"        | false
+  clone          | "03"     | "5e04"      | "8e02"       | "1401"        | false
 }
 
 fn id_with(pad: Pad, checksum: Str) -> Text {
-  "0300{checksum}5e040000{pad.product}0000{pad.revision}0000"
+  vendor = "{pad.vendor[2..]}{pad.vendor[..2]}"
+  "{pad.bus}00{checksum}{vendor}0000{pad.product}0000{pad.revision}0000"
 }
 
 fn id(pad: Pad) -> Text {
   id_with(pad, if pad.is_checked { "b981" } else { "0000" })
+}
+
+fn is_one_model(a: Pad, b: Pad) -> Bool {
+  (a.bus, a.vendor, a.product) == (b.bus, b.vendor, b.product)
+}
+
+type Group = model(Pad) | vendor(Pad)
+
+fn Group.has(self, pad: Pad) -> Bool {
+  match self {
+    :model(other) => is_one_model(pad, other)
+    :vendor(other) => pad.vendor == other.vendor
+  }
+}
+
+fn Group.selector(self) -> Text {
+  match self {
+    :model(pad) => "model:{id(pad)}"
+    :vendor(pad) => "vendor:{pad.vendor}"
+  }
+}
+
+type Aim = one(Pad) | group(Group)
+
+fn Aim.has(self, pad: Pad) -> Bool {
+  match self {
+    :one(other) => pad == other
+    :group(group) => group.has(pad)
+  }
+}
+
+fn Aim.selector(self) -> Text {
+  match self {
+    :one(pad) => id(pad)
+    :group(group) => group.selector()
+  }
 }
 
 // An amendment to one slot replaces another of its control if they cover a common letter.
@@ -65,6 +104,28 @@ table Exchange | first: Str | second: Str {
   sticks       | "leftx"    | "rightx"
 }
 
+// A `for` line and its swaps. It's `for all` if none is chosen.
+data Block { chosen: List<Aim> = [], excepted: List<Aim> = [], swaps: List<Exchange> }
+
+fn swaps_text(swaps: [Exchange]) -> Text {
+  swaps.map(each => "swap {each.first} {each.second}\n").join("")
+}
+
+fn block_text(block: Block) -> Text {
+  var words: List<Text> = ["for"] + block.chosen.map(aim => aim.selector())
+  if block.chosen.is_empty() { words.push("all") }
+  if not block.excepted.is_empty() { words.push("except") }
+  words += block.excepted.map(aim => aim.selector())
+  "{words.join(" ")}\n{swaps_text(block.swaps)}"
+}
+
+fn swaps_of(pad: Pad, layout: [Block]) -> List<Exchange> {
+  layout
+    .filter(block => block.chosen.is_empty() or block.chosen.any(aim => aim.has(pad)))
+    .filter(block => block.excepted.all(aim => not aim.has(pad)))
+    .flat_map(block => block.swaps)
+}
+
 data Fields {
   pairs: List<(Slot, Wire?)>,
   // They're written in this order, and only the first for each key.
@@ -74,19 +135,31 @@ data Fields {
   has_crc_pair: Bool,
 }
 
-type Line = put(Pad, Fields) | amend(Pad, Fields) | remove(Pad) | foreign(Pad) | garbled(Pad)
+type Line =
+  | put(Pad, Fields)
+  | amend(Pad, Fields)
+  | remove(Pad)
+  | amend_all(Group, Fields)
+  | remove_all(Group)
+  | foreign(Pad)
+  | garbled(Pad)
 
 fn passed_on(fields: Fields) -> List<(Extra, Value)> {
   fields.extras.group_by(extra => extra.0).map((_, given) => given[0])
 }
 
 fn fields_text(pad: Pad, fields: Fields, name: Str) -> Text {
-  var text = if pad.is_checked and fields.has_crc_pair {
+  start = if pad.is_checked and fields.has_crc_pair {
     "{id_with(pad, "0000")},{name}crc:81b9,"
   } else {
     "{id(pad)},{name}"
   }
 
+  start + pairs_text(fields)
+}
+
+fn pairs_text(fields: Fields) -> Text {
+  var text = ""
   for (extra, value) in passed_on(fields) { text.add("{extra.key}:{value.text},") }
   for (slot, wire) in fields.pairs { text.add("{slot.sign}{slot.control}:{wire?.text else ""},") }
   if fields.is_renamed { text.add("name:Pad: №2,") }
@@ -98,6 +171,8 @@ fn line_text(line: Line) -> Text {
     :put(pad, fields) => "{fields_text(pad, fields, "{pad.name},")}platform:Linux,\n"
     :amend(pad, fields) => "+{fields_text(pad, fields, "")}\n"
     :remove(pad) => "-{id(pad)}\n"
+    :amend_all(group, fields) => "+{group.selector()},{pairs_text(fields)}\n"
+    :remove_all(group) => "-{group.selector()}\n"
     :foreign(pad) => "{id(pad)},Foreign,a:b9,platform:Windows,\n"
     :garbled(pad) => "+{id(pad)},a:b9,oops\n"
   }
@@ -149,6 +224,8 @@ fn Row.fill(edit self, fields: Fields, place: Str) {
   @extras.retain(extra => extra.1 != :empty)
 }
 
+fn is_in(row: Row?, group: Group) -> Bool { row is some(found) and group.has(found.pad) }
+
 // Returns the rows in the order of their first lines, the places of the invalid lines, and the
 // warnings about conditions.
 fn layered(files: [(Str, List<Line>)]) -> (List<Row>, List<Text>, List<Text>) {
@@ -178,7 +255,17 @@ fn layered(files: [(Str, List<Line>)]) -> (List<Row>, List<Text>, List<Text>) {
           row.fill(fields, place)
         }
         :remove(pad) if rows[Int(pad)] is not none => rows[Int(pad)] = none
-        :amend(_, _) | :remove(_) | :garbled(_) => invalid.push("{place}:")
+        :amend_all(group, fields)
+            if rows.any(row => is_in(row, group))
+              and not rows.any(row => is_in(row, group) and row?.refuses(fields) == true) => {
+          for edit each in rows {
+            if edit each is some(row) and group.has(row.pad) { row.fill(fields, place) }
+          }
+        }
+        :remove_all(group) if rows.any(row => is_in(row, group)) =>
+          rows = rows.map(row => if is_in(row, group) { none } else { row })
+        :amend(_, _) | :remove(_) | :amend_all(_, _) | :remove_all(_) | :garbled(_) =>
+          invalid.push("{place}:")
         :foreign(_) => {}
       }
     }
@@ -188,9 +275,9 @@ fn layered(files: [(Str, List<Line>)]) -> (List<Row>, List<Text>, List<Text>) {
   (order.filter_map(pad => rows[Int(pad)]), invalid, warnings.map(warning => warning.1))
 }
 
-fn pair_text(pair: (Slot, Wire), layout: [Exchange]) -> Text {
+fn pair_text(pair: (Slot, Wire), swaps: [Exchange]) -> Text {
   var control = pair.0.control
-  for exchange in layout {
+  for exchange in swaps {
     if control == exchange.first {
       control = exchange.second
     } else if control == exchange.second {
@@ -201,20 +288,21 @@ fn pair_text(pair: (Slot, Wire), layout: [Exchange]) -> Text {
   "{pair.0.sign}{control}:{pair.1.text}"
 }
 
-fn row_text(row: Row, layout: [Exchange]) -> Text {
-  pairs = row.pairs.map(pair => "{pair_text(pair, layout)},").join("")
+fn row_text(row: Row, layout: [Block]) -> Text {
+  pairs = row.pairs.map(pair => "{pair_text(pair, swaps_of(row.pad, layout))},").join("")
   extras = row.extras.map(((extra, value)) => "{extra.key}:{value.text},").join("")
   "{id(row.pad)},{row.name},{pairs}{extras}platform:Linux,"
 }
 
-fn expected_conflicts(rows: [Row], layout: [Exchange]) -> List<Text> {
+fn expected_conflicts(rows: [Row], layout: [Block]) -> List<Text> {
   var found = List<Text>()
   for row in rows {
+    swaps = swaps_of(row.pad, layout)
     for i, a in row.pairs {
       for b in row.pairs[i + 1..] {
         if not share_a_letter(a.1.covers, b.1.covers) { continue }
         found.push(
-          "{row.name}: {pair_text(a, layout)} and {pair_text(b, layout)} compete for one input"
+          "{row.name}: {pair_text(a, swaps)} and {pair_text(b, swaps)} compete for one input"
         )
       }
     }
@@ -235,12 +323,29 @@ fn received(rows: [Row], pad: Pad) -> (Row, Text)? {
   ]
   for (needs_revision, is_checked, how) in searches {
     for row in rows {
-      if row.pad.product != pad.product or row.pad.is_checked != is_checked { continue }
+      if not is_one_model(row.pad, pad) or row.pad.is_checked != is_checked { continue }
       if row.pad.revision == pad.revision or not needs_revision { return (row, how) }
     }
   }
 
   none
+}
+
+fn reaches(aim: Aim, rows: [Row]) -> Bool { rows.any(row => aim.has(row.pad)) }
+
+fn expected_layout_problems(blocks: [Block], rows: [Row]) -> List<Text> {
+  var problems = List<Text>(), line_number = 1
+  for block in blocks {
+    for aim in block.chosen + block.excepted {
+      if not reaches(aim, rows) {
+        problems.push("drawn:{line_number}: {aim.selector()} covers no entry")
+      }
+    }
+
+    line_number += 1 + block.swaps.size
+  }
+
+  problems
 }
 
 const samples = "b0=1\nh0=1\nh0=2\na0=0 a1=0\na0=20000\na0=-20000\nb0=1 h0=3 a0=-9 a1=9\n"
@@ -249,18 +354,28 @@ test "matches a plain model" (
   community: List<Line>,
   fixes: List<Line>,
   in_file: List<Exchange>,
+  drawn_blocks: List<Block>,
   in_options: List<Exchange>,
   pad: Pad,
+  shown: Aim,
 ) with scenarios {
   (rows, invalid, warnings) = layered([("community", community), ("fixes", fixes)])
-  layout = in_file + in_options
+
+  // Selectors that cover nothing are tried by themselves, since they stop everything else.
+  blocks = drawn_blocks.map(block => Block {
+    ..block,
+    chosen: block.chosen.filter(aim => reaches(aim, rows)),
+    excepted: block.excepted.filter(aim => reaches(aim, rows)),
+  })
+
+  layout = [Block { swaps: in_file }] + blocks + [Block { swaps: in_options }]
   scenarios.run(main.main, autostart: false, () => {
     // These make sure that the base has an entry for Linux, and then take it out again.
     write_file("base", "xinput,Pad,platform:Linux\n")
     write_file("undo", "-xinput\n")
     write_file("community", community.map(line_text).join(""))
     write_file("fixes", fixes.map(line_text).join(""))
-    write_file("layout", in_file.map(each => "swap {each.first} {each.second}\n").join(""))
+    write_file("layout", swaps_text(in_file) + blocks.map(block_text).join(""))
     swaps = in_options.map(each => " --swap {each.first}={each.second}").join("")
     strict = "base undo community fixes -p Linux --layout layout{swaps}"
     inputs = "{strict} --skip-invalid"
@@ -287,6 +402,18 @@ test "matches a plain model" (
     places = checked.stderr.lines().map(line => "{line.cut(' ').0}")
     expect places.filter(place => place != "padlist:") == invalid
 
+    covered = rows.filter(row => shown.has(row.pad))
+    showing = run_command("show {shown.selector()} {inputs}")
+    expect showing.stdout == covered.map(row => "{row_text(row, layout)}\n").join("")
+    expect showing.exit_code == if covered.is_empty() { 1 } else { 0 }
+
+    write_file("drawn", drawn_blocks.map(block_text).join(""))
+    judged = run_command("check base undo community fixes -p Linux --layout drawn --skip-invalid")
+    problems = expected_layout_problems(drawn_blocks, rows)
+    expect judged.stderr.lines().filter(line => line.starts_with("drawn:")).map(line => "{line}")
+      == problems
+    expect (judged.exit_code == 2) == not problems.is_empty()
+
     // The built list gives the same answers as its sources.
     write_file("built", built.stdout)
     expect run_command("build built").stdout == built.stdout
@@ -296,6 +423,9 @@ test "matches a plain model" (
       if received(rows, pad) is some((row, how)) {
         expect (explained.exit_code, lines[0]) == (0, "{id(pad)} receives {row.name}: {how}")
         expect lines.has("  {row_text(row, layout)}")
+        applied = if arguments == inputs { swaps_of(row.pad, layout) } else { [] }
+        expect lines.filter(line => line.starts_with("  swapped")).map(line => "{line}")
+          == applied.map(each => "  swapped {each.first}={each.second}")
       } else {
         expect (explained.exit_code, lines[0]) == (1, "{id(pad)} receives no entry")
       }
@@ -303,6 +433,44 @@ test "matches a plain model" (
 
     expect run_command("translate {id(pad)} built", input: samples).stdout
       == run_command("translate {id(pad)} {inputs}", input: samples).stdout
+  })
+}
+
+test "a selector's line acts as if it were written out, or else changes nothing" (
+  entries: List<(Pad, Fields)>,
+  group: Group,
+  amendment: Fields?,
+  later: List<Line>,
+  pad: Pad,
+) with scenarios {
+  community: List<Line> = entries.map(((listed, fields)) => :put(listed, fields))
+  (rows, _, _) = layered([("community", community)])
+  covered = rows.filter(row => group.has(row.pad))
+  (line, written_out): (Line, List<Line>) = if amendment is some(fields) {
+    is_refused = covered.any(row => row.refuses(fields))
+    (
+      :amend_all(group, fields),
+      if is_refused { [] } else { covered.map(row => Line.amend(row.pad, fields)) },
+    )
+  } else {
+    (:remove_all(group), covered.map(row => Line.remove(row.pad)))
+  }
+
+  scenarios.run(main.main, autostart: false, () => {
+    write_file("community", "xinput,Pad,platform:Linux\n" + community.map(line_text).join(""))
+    write_file("aimed", line_text(line))
+    write_file("written", written_out.map(line_text).join(""))
+    write_file("later", later.map(line_text).join(""))
+    aimed = run_command("build community aimed later -p Linux --skip-invalid")
+    written = run_command("build community written later -p Linux --skip-invalid")
+    expect (aimed.exit_code, aimed.stdout) == (0, written.stdout)
+
+    strict = run_command("build community aimed")
+    expect strict.exit_code == if written_out.is_empty() { 2 } else { 0 }
+    expect run_command("show {id(pad)} community aimed --skip-invalid").stdout
+      == run_command(
+        "show {id(pad)} community {if group.has(pad) { "written" } else { "" }}"
+      ).stdout
   })
 }
 
