@@ -4,8 +4,8 @@ import ./devices { Device }
 import ./entries { Amendment, Entry, splits_a_stick }
 import ./layouts { Section, swaps_for }
 import ./layering {
-  after_change, after_lines, after_lists, base_has_an_entry, change_in, is_invalid, is_reported,
-  is_unreadable,
+  after_change, after_lines, after_lists, base_has_an_entry, change_in, has_an_invalid_line,
+  is_invalid, is_reported, is_unreadable,
 }
 import ./matching { Match, suits }
 import ./platforms
@@ -105,27 +105,79 @@ fn Catalog.put(edit self, entry: Entry, place: Place) {
   @record(device, entry, Event { action, place })
 }
 
-fn Catalog.amend(edit self, selector: Selector, amendment: Amendment, place: Place) {
+// The entry of each covered device, as the amendment would leave it.
+fn Catalog.amended(self, selector: Selector, amendment: Amendment) -> List<Entry> {
+  claim fails == @refuses(:amend(selector, amendment))
+  claim if succeeds {
+    every entry in result {
+      selector.covers(entry.device)
+        and @entry(entry.device) is some(earlier)
+        and identical(entry, earlier.amended(amendment))
+    }
+  }
+
+  claim if succeeds {
+    every device: Device {
+      if selector.covers(device) and @entry(device) is not none {
+        any entry in result { entry.device == device }
+      }
+    }
+  }
+
   covered = @covered(selector)
   if covered.is_empty() { fail Invalid { reason: "{selector} has no entry to amend" } }
-
-  // No entry is changed until all of them have accepted the amendment.
-  amended = covered.map(device => {
+  covered.map(device => {
     earlier = @entry(device) else panic("a covered device has an entry")
     earlier.amended(amendment) catch e {
       fail if selector is :exact(_) { e } else { Invalid { reason: "{device}: {e.reason}" } }
     }
   })
+}
 
-  for entry in amended {
+fn Catalog.amend(edit self, selector: Selector, amendment: Amendment, place: Place) {
+  spec change = Change.amend(selector, amendment)
+  claim fails == (old self).refuses(change)
+  claim if fails { identical(self, old self) }
+  claim @platform == old @platform and @layout == old @layout
+  claim if succeeds {
+    every device: Device {
+      identical(@entry(device), after_change((old self).entry(device), change, device))
+    }
+  }
+
+  // No entry is changed until all of them have accepted the amendment.
+  amended = @amended(selector, amendment)
+  for at, entry in amended {
+    invariant every device: Device {
+      before = (old self).entry(device)
+      is_done = any i in 0..at { amended[i].device == device }
+      identical(@entry(device), if is_done { after_change(before, change, device) } else { before })
+    }
+
     @record(entry.device, entry, Event { action: :amended, place })
   }
 }
 
 fn Catalog.remove(edit self, selector: Selector, place: Place) {
+  claim fails == (old self).refuses(:remove(selector))
+  claim if fails { identical(self, old self) }
+  claim @platform == old @platform and @layout == old @layout
+  claim every device: Device {
+    identical(@entry(device), if selector.covers(device) { none } else { (old self).entry(device) })
+  }
+
   covered = @covered(selector)
   if covered.is_empty() { fail Invalid { reason: "{selector} has no entry to remove" } }
-  for device in covered { @record(device, none, Event { action: :removed, place }) }
+  for at, device in covered {
+    invariant every other: Device {
+      identical(
+        @entry(other),
+        if covered[..at].has(other) { none } else { (old self).entry(other) },
+      )
+    }
+
+    @record(device, none, Event { action: :removed, place })
+  }
 }
 
 // A correction that covers no entry fails, since its selector is probably mistyped.
@@ -161,6 +213,13 @@ pub spec fn Catalog.lists(self, listed: Entry) -> Bool {
 pub fn Catalog.entries(self) -> List<Entry> {
   claim every listed in result { @lists(listed) }
 
+  // An entry that no swap is aimed at is listed just as it was merged.
+  claim every listed in result {
+    if @layout.all(section => section.swaps.is_empty() or not section.is_aimed_at(listed.device)) {
+      identical(@entry(listed.device), listed)
+    }
+  }
+
   // Each device that has an entry is listed, and only once.
   claim every device: Device {
     if @entry(device) is not none {
@@ -180,6 +239,14 @@ pub fn Catalog.entries(self) -> List<Entry> {
 
 // A selector of the layout that covers no entry is probably mistyped.
 pub fn Catalog.layout_problems(self) -> List<Problem> {
+  claim result.is_empty() == every section in @layout {
+    every mention in section.mentions() {
+      any device: Device {
+        mention.selector.covers(device) and @entry(device) is not none
+      }
+    }
+  }
+
   var problems = List<Problem>()
   for section in @layout {
     for mention in section.mentions() {
@@ -274,24 +341,50 @@ pub fn merge(
     }
   }
 
-  claim result.1.is_empty() or any n, list in lists {
-    any index in 0..list.lines.size { is_invalid(lists[..n], list.lines, index, platform) }
-  }
+  claim result.1.is_empty() or has_an_invalid_line(lists, platform)
 
   var catalog = Catalog { platform, layout }, problems = List<Problem>()
   for n, list in lists {
     invariant catalog.base_has_entries == (n > 0 and base_has_an_entry(lists, platform))
+    invariant problems.is_empty() or has_an_invalid_line(lists, platform)
     invariant every device: Device {
       identical(catalog.entry(device), after_lists(lists[..n], platform, device))
     }
 
+    invariant every m in 0..n {
+      every i in 0..lists[m].lines.size {
+        if is_invalid(lists[..m], lists[m].lines, i, platform) {
+          is_reported(lists[m], i, problems)
+        }
+      }
+    }
+
     for index, line in list.lines {
       invariant catalog.base_has_entries == (n > 0 and base_has_an_entry(lists, platform))
+      invariant problems.is_empty() or has_an_invalid_line(lists, platform)
       invariant every device: Device {
         identical(
           catalog.entry(device),
           after_lines(lists[..n], list.lines[..index], platform, device),
         )
+      }
+
+      invariant every m in 0..n {
+        every i in 0..lists[m].lines.size {
+          if is_invalid(lists[..m], lists[m].lines, i, platform) {
+            is_reported(lists[m], i, problems)
+          }
+        }
+      }
+
+      invariant every i in 0..index {
+        if is_invalid(lists[..n], list.lines, i, platform) { is_reported(list, i, problems) }
+      }
+
+      // The catalog is at this point in the lists, so it refuses just the invalid lines.
+      prove if change_in(line, platform) is some(change) {
+        catalog.refuses(change)
+          == layering.is_refused(change, lists[..n], list.lines[..index], platform)
       }
 
       place = list.place(index)

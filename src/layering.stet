@@ -1,8 +1,9 @@
 // What it means to layer lists, for one device at a time. `catalog.merge` is proved to follow this.
 import ./changes { Change }
 import ./devices { Device }
-import ./entries { Entry, splits_a_stick }
+import ./entries { Amendment, Entry, splits_a_stick }
 import ./platforms
+import ./selectors { Selector }
 import ./sources { Problem, Source }
 
 // What a line asks for. It's none for a comment, an unreadable line or one for another platform.
@@ -106,6 +107,12 @@ pub spec fn is_invalid(earlier: [Source], lines: [List<u8>], index: Int, platfor
   is_refused(change, earlier, lines[..index], platform)
 }
 
+pub spec fn has_an_invalid_line(lists: [Source], platform: Text?) -> Bool {
+  any n, list in lists {
+    any index in 0..list.lines.size { is_invalid(lists[..n], list.lines, index, platform) }
+  }
+}
+
 pub spec fn is_reported(list: Source, index: Int, problems: [Problem]) -> Bool {
   any problem in problems {
     problem.place.file == list.name and problem.place.line_number == index + 1
@@ -116,6 +123,29 @@ spec fn leaves_alone(lines: [List<u8>], platform: Text?, device: Device) -> Bool
   every line in lines {
     if change_in(line, platform) is some(change) { not change.is_aimed_at(device) }
   }
+}
+
+// To each entry that it covers, a correction does what it would do if it had that identifier.
+pub proof fn a_selector_acts_as_written_out(
+  selector: Selector,
+  amendment: Amendment,
+  device: Device,
+  before: Entry?,
+) {
+  require selector.covers(device)
+
+  claim identical(
+    after_change(before, :amend(selector, amendment), device),
+    after_change(before, :amend(:exact(device), amendment), device),
+  )
+
+  claim identical(
+    after_change(before, :remove(selector), device),
+    after_change(before, :remove(:exact(device)), device),
+  )
+
+  claim is_in_the_way(before, :amend(selector, amendment), device)
+    == is_in_the_way(before, :amend(:exact(device), amendment), device)
 }
 
 // The last line that's aimed at a device has its way unless it's refused, whatever else the lists

@@ -94,8 +94,18 @@ fn Section.applies_to(self, device: Device) -> Bool {
   is_chosen and not @excepted.any(mention => mention.selector.covers(device))
 }
 
+// One of its selectors covers the device, or it's for all, and none of its exceptions does.
+pub spec fn Section.is_aimed_at(self, device: Device) -> Bool {
+  (if @chosen is some(chosen) {
+    any mention in chosen { mention.selector.covers(device) }
+  }) and every mention in @excepted { not mention.selector.covers(device) }
+}
+
 // The swaps that the device's own entry gets, in order.
 pub fn swaps_for(layout: [Section], device: Device) -> List<Swap> {
+  claim result
+    == layout.flat_map(section => if section.is_aimed_at(device) { section.swaps } else { [] })
+
   var swaps = List<Swap>()
   for section in layout {
     if section.applies_to(device) { swaps.extend(section.swaps) }
@@ -171,4 +181,16 @@ pub proof fn a_repeated_swap_cancels(before: [Swap], exchange: Swap, again: Swap
   claim every control: Control {
     destination(control, before + [exchange, again] + after) == destination(control, before + after)
   }
+}
+
+// A section that isn't aimed at an entry might as well not be there.
+pub proof fn other_sections_change_nothing(
+  before: [Section],
+  section: Section,
+  after: [Section],
+  device: Device,
+) {
+  require not section.is_aimed_at(device), before.size + after.size < Size.max_items()
+
+  claim swaps_for(before + [section] + after, device) == swaps_for(before + after, device)
 }
