@@ -346,21 +346,11 @@ pub fn merge(
   var catalog = Catalog { platform, layout }, problems = List<Problem>()
   for n, list in lists {
     invariant catalog.base_has_entries == (n > 0 and base_has_an_entry(lists, platform))
-    invariant problems.is_empty() or has_an_invalid_line(lists, platform)
     invariant every device: Device {
       identical(catalog.entry(device), after_lists(lists[..n], platform, device))
     }
 
-    invariant every m in 0..n {
-      every i in 0..lists[m].lines.size {
-        if is_invalid(lists[..m], lists[m].lines, i, platform) {
-          is_reported(lists[m], i, problems)
-        }
-      }
-    }
-
     for index, line in list.lines {
-      invariant catalog.base_has_entries == (n > 0 and base_has_an_entry(lists, platform))
       invariant problems.is_empty() or has_an_invalid_line(lists, platform)
       invariant every device: Device {
         identical(

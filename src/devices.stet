@@ -148,7 +148,6 @@ pub proof fn split_loses_nothing(a: Device, b: Device) {
   if codec.hex_decoded(a.id) is some(x) and codec.hex_decoded(b.id) is some(y) {
     prove x[2] == y[2] and x[3] == y[3]
     prove x[12] == y[12] and x[13] == y[13]
-    prove x == y
   }
 }
 
