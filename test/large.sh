@@ -31,6 +31,18 @@ awk 'BEGIN { for (i = 0; i < 50000; i++) print "xinput,Pad,a:b0,sdk>=:" i }' > c
 "$PROGRAM" build community conditions -o displaced 2> warnings
 test "$(grep -c 'which has other conditions' warnings)" -eq 49999
 
+# One line can reach every entry, and each of 500 lines can reach its own.
+sed 's/^03000000..../030000005e04/; s/0000010000001001/0000@00001001/' community |
+  awk '{ sub("@", sprintf("%04x", NR)); print }' > vendor
+echo '+vendor:045e,guide:b9' > aimed
+awk -F, 'NR % 100 == 0 { print "-model:" $1 }' vendor >> aimed
+awk -F, 'NR % 100 == 1 { print "for " $1 "\nswap a b" }' vendor > layout
+"$PROGRAM" show vendor:045e vendor aimed --layout layout > shown
+"$PROGRAM" build vendor aimed --layout layout | cmp - shown
+test "$(wc -l < shown)" -eq 49500
+test "$(grep -c ',guide:b9,' shown)" -eq 49500
+test "$(grep -c ',b:b0,a:b1,' shown)" -eq 500
+
 last=03000000c34f00000100000099090000
 "$PROGRAM" explain $last community fixes > explained
 grep -q 'receives Pad 49999: a match that ignores the revision' explained
