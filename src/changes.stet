@@ -70,7 +70,7 @@ fn parse_pairs(id: Str, fields: [Str]) -> (Selector, Amendment) {
 // A `crc` pair is another way to write the checksum that's part of an identifier.
 fn parse_selector(id: Str, crc: Text?) -> Selector {
   selector = Selector.parse(id) else {
-    if id.has(':') { fail selectors.malformed(id) }
+    if id.starts_with("model:") or id.starts_with("vendor:") { fail selectors.malformed(id) }
 
     fail Invalid { reason: "`{id}` isn't a device identifier of 32 hex digits" }
   }

@@ -28,6 +28,7 @@ test "a line that can't be understood is refused with the reason" {
     ("{id},a:b0,b:b1", "expected a device identifier, a name and bindings"),
     ("{id},a : b0", "expected a device identifier, a name and bindings"),
     ("0300,Pad,a:b0", "`0300` isn't a device identifier of 32 hex digits"),
+    ("-045e:028e", "`045e:028e` isn't a device identifier of 32 hex digits"),
     ("{id},Pad,Pro,a:b0", "`Pro` isn't a pair such as a:b0"),
     ("{id},Pad,lefttriger:a2", "`lefttriger` isn't a control"),
     ("{id},Pad,a:0", "`0` isn't an input such as b0, h0.1, a2, +a2 or a2~"),
