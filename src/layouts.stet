@@ -45,7 +45,14 @@ pub data Section {
   swaps: List<Swap> = [],
 }
 
-pub fn Section.mentions(self) -> List<Mention> { (@chosen else []) + @excepted }
+pub fn Section.mentions(self) -> List<Mention> {
+  claim every mention: Mention {
+    result.has(mention)
+      == (@excepted.has(mention) or (@chosen is some(chosen) and chosen.has(mention)))
+  }
+
+  (@chosen else []) + @excepted
+}
 
 fn malformed_for() -> Invalid {
   Invalid {
