@@ -237,20 +237,22 @@ pub fn Catalog.entries(self) -> List<Entry> {
   })
 }
 
+fn Catalog.has_entry_for(self, selector: Selector) -> Bool {
+  claim result == any device: Device { selector.covers(device) and @entry(device) is not none }
+
+  not @covered(selector).is_empty()
+}
+
 // A selector of the layout that covers no entry is probably mistyped.
 pub fn Catalog.layout_problems(self) -> List<Problem> {
   claim result.is_empty() == every section in @layout {
-    every mention in section.mentions() {
-      any device: Device {
-        mention.selector.covers(device) and @entry(device) is not none
-      }
-    }
+    every mention in section.mentions() { @has_entry_for(mention.selector) }
   }
 
   var problems = List<Problem>()
   for section in @layout {
     for mention in section.mentions() {
-      if @covered(mention.selector).is_empty() {
+      if not @has_entry_for(mention.selector) {
         problems.push(Problem {
           place: mention.place,
           reason: "{mention.spelling} covers no entry",
