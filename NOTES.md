@@ -8,18 +8,20 @@ None.
 2. Opposite halves of one axis never count as a conflict, and no two bindings that do compete go unreported.
 3. Applying the same button swap twice restores the original bindings exactly, and a swap never loses a binding.
 4. The maker's correction wins over the community's line, as any later line does over an earlier one, and changes nothing that it doesn't name, including the other half of a stick. The run's platform is outside this rule: without `-p`, a correction's `platform:` labels every written entry.
-5. The written list means what its sources meant: read again, it gives every device the same entry as its sources and layout do. It never has a selector. A device has one entry, whatever its conditions.
+5. The written list means what its sources meant, sorted or not: read again, it gives every device the same entry as its sources and layout do. It never has a selector. A device has one entry, whatever its conditions.
 6. A line that can't be understood is never dropped silently, and a failed build leaves the last list as it was. The one exception is a save whose last sync fails: the whole new list stays, and the build exits with 3 and says that it's in place.
 7. A translated reading stays in its control's range, and a centered stick stays centered. That covers a whole stick on a whole axis, inverted or not (`leftx:a0~`), half of a stick on either half of an axis that isn't inverted (`+leftx:-a0`), a stick or a half on a button or a hat, and any mix of those. Every other binding of an axis moves the stick when it reads 0.
 8. A build that succeeds never writes an empty list, and a refused one prints no list and leaves the last as it was.
 9. A correction or a swap never changes an entry that it isn't aimed at.
 10. A correction with a selector gives the same list as writing it out for every covered entry, or else changes none of them.
+11. A sorted list has just the lines that the unsorted one has, each once.
+12. Building a sorted list again with `--sort` gives the same list, byte for byte.
 
 ## Other rules
 Matching
 - The revision is an identifier's bytes 12 and 13, if it has the usual form of bus, vendor and product. An identifier that's made from a name has none, and nor do the older forms and `xinput`.
 - Bytes 2 and 3 are a checksum of the device's name. An entry that has one is only for devices with the same, and an entry that has none is for any. The right revision counts for more than the right checksum.
-- If only other revisions are listed, a device gets the first of those that suit it best, so that building a list doesn't change the answer.
+- If only other revisions are listed, a device gets the first of those that suit it best, so that building a list doesn't change the answer. For rule 5, `--sort` keeps that entry ahead of the other revisions of its model and checksum, even if they're lower.
 - A `crc:` pair is the same checksum, and is written as part of the identifier.
 
 Selectors
@@ -27,12 +29,12 @@ Selectors
 - An identifier that's made from a name has no vendor, and nor do the older forms and `xinput`.
 - A selector only sees the entries for the run's platform.
 - A `crc:` pair makes a `model:` or `vendor:` line invalid whatever its value, even if it's empty.
-- If several entries would refuse a line, the message names the first in the built list's order.
+- If several entries would refuse a line, the message names the first in the unsorted list's order.
 - `show` prints a report, so a tab or a direction mark in a name is shown as U+FFFD.
 
 Lists
 - Lists are read and written in the format of SDL's gamecontrollerdb.txt.
-- A written list has no comments, blanks, empty pairs or repeated bindings. Entries are in the order in which their devices were first listed, and bindings in the order given, with an amendment's last.
+- A written list has no comments, blanks, empty pairs or repeated bindings. Without `--sort`, entries are in the order in which their devices were first listed. Either way, bindings are in the order given, with an amendment's last.
 - A control may have several bindings. An amendment that names it replaces them all.
 - An amendment to half of a stick's axis keeps a binding of the other half. One that names both halves replaces a binding of the whole axis.
 - Amending or removing an entry that isn't there is an invalid line. A correction to an identifier never falls back to another revision.
