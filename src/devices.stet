@@ -14,11 +14,13 @@ pub type Device {
   // The checksum of the device's name, or 0 if it isn't given.
   pub readonly checksum: u16 = 0,
   pub readonly revision: u16 = 0,
-  // Only an identifier of the usual form has one.
+  // Only an identifier of the usual form has these.
   pub readonly vendor: u16? = none,
+  pub readonly product: u16? = none,
 }
   claim is_split(@id, @model, @checksum, @revision)
   claim @vendor == vendor_in(@id)
+  claim @product == product_in(@id)
 
 spec fn is_split(id: [u8], model: [u8], checksum: Int, revision: Int) -> Bool {
   opaque
@@ -35,6 +37,12 @@ spec fn vendor_in(id: [u8]) -> Int? {
   opaque
   bytes = try codec.hex_decoded(id)
   if is_usual(bytes) { bytes[4] + 256 * bytes[5] } else { none }
+}
+
+spec fn product_in(id: [u8]) -> Int? {
+  opaque
+  bytes = try codec.hex_decoded(id)
+  if is_usual(bytes) { bytes[8] + 256 * bytes[9] } else { none }
 }
 
 // These describe the diagram above in bytes, and share nothing with the code that reads it.
@@ -63,6 +71,7 @@ type Words = [u16; 8]
 
 const checksum_at = 1
 const vendor_at = 2
+const product_at = 4
 const revision_at = 6
 
 spec fn spells(text: [u8], words: Words) -> Bool {
@@ -101,7 +110,8 @@ fn from_words(words: Words) -> Device {
   checksum = if starts_with_bus(words) { replace(edit model[checksum_at], 0) } else { 0 }
   revision = if has_usual_form(words) { replace(edit model[revision_at], 0) } else { 0 }
   vendor: u16? = if has_usual_form(words) { words[vendor_at] } else { none }
-  Device { id: words_text(words), model: words_text(model), checksum, revision, vendor }
+  product: u16? = if has_usual_form(words) { words[product_at] } else { none }
+  Device { id: words_text(words), model: words_text(model), checksum, revision, vendor, product }
 }
 
 pub fn Device.parse(text: Str) -> Device? {

@@ -7,6 +7,7 @@ test "an identifier has a model, a checksum and a revision" {
     checksum: 0x81b9,
     revision: 0x0114,
     vendor: 0x045e,
+    product: 0x028e,
   }
 }
 
