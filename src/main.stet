@@ -8,6 +8,7 @@ import ./conflicts
 import ./devices { Device }
 import ./layering { base_has_an_entry }
 import ./layouts { Section, Swap }
+import ./ordering
 import ./platforms { Platform, Tally }
 import ./reports
 import ./samples
@@ -34,6 +35,7 @@ type Lists = List<cli.File> where it.size > 0
 
 data Build {
   out: cli.File?,  // where to save the list, in place of standard output
+  sort: Bool,      // write the entries by vendor, product and bus
 }
 
 data Translate {
@@ -193,12 +195,18 @@ fn refuse_to_overwrite(inputs: [cli.File], out: Path) {
   }
 }
 
-fn build(options: Options, lists: Lists, out: Path?) -> u8 {
+fn built_lines(catalog: Catalog, sort: Bool) -> List<Text> {
+  spec unsorted = catalog.entries().map(entry => entry.line(catalog.written_platform()))
+  claim if sort { is_permutation(result, unsorted) } else { result == unsorted }
+
+  entries = if sort { ordering.sorted(catalog.entries()) } else { catalog.entries() }
+  entries.map(entry => entry.line(catalog.written_platform()))
+}
+
+fn build(options: Options, lists: Lists, out: Path?, sort: Bool) -> u8 {
   claim succeeds == (write_lines returned _)
   claim before write_lines(_, lines) {
-    any load(_, _, _) returned catalog {
-      lines == catalog.entries().map(entry => entry.line(catalog.written_platform()))
-    }
+    any load(_, _, _) returned catalog { lines == built_lines(catalog, sort) }
   }
 
   // The list is never empty, and never comes from a base that gave no device an entry.
@@ -215,7 +223,7 @@ fn build(options: Options, lists: Lists, out: Path?) -> u8 {
   catalog = load(options, lists, needs_base: true)
   for line in reports.displacement_lines(catalog) { warn(line) }
   for line in reports.conflict_lines(catalog) { warn(line) }
-  lines = catalog.entries().map(entry => entry.line(catalog.written_platform()))
+  lines = built_lines(catalog, sort)
   if lines.is_empty() {
     fail Failure.bad_input("the list to be written has no entries")
   }
@@ -282,7 +290,7 @@ fn translate(catalog: Catalog, device: Device, samples_path: Path?) -> u8 {
 
 fn run(options: Options) -> u8 {
   match options.command {
-    :build(lists, Build { out }) => build(options, lists, out?.path())
+    :build(lists, Build { out, sort }) => build(options, lists, out?.path(), sort)
     :check(lists) => check(load(options, lists))
     :show(selector, lists) => show(load(options, lists), selector)
     :explain(device, lists) => explain(load(options, lists), device)

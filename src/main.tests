@@ -796,6 +796,141 @@ test "an invalid sample is reported, and the others are translated" with scenari
   })
 }
 
+// A line of a list, with the same bindings for every pad.
+fn line_for(id: Str, name: Str) -> Text { "{id},{name},a:b0,b:b1,platform:Linux,\n" }
+
+const generic = line_for(stick, "Generic")
+const xbox = line_for(pad, "Xbox")
+const ps4 = line_for("050000004c050000c405000000810000", "PS4")
+const switch_pro = line_for("030000007e0500000920000011810000", "Switch Pro")
+const sn30 = line_for("03000000c82d00000161000011010000", "SN30")
+
+test "--sort goes by vendor, on standard output and in a file" with scenarios {
+  with_tool(() => {
+    shuffled = [sn30, switch_pro, xbox, ps4, generic].join("")
+    sorted = [generic, xbox, ps4, switch_pro, sn30].join("")
+    write_file("pads", shuffled)
+    expect run_command("build pads") == CommandResult { stdout: shuffled }
+    expect run_command("build pads --sort") == CommandResult { stdout: sorted }
+    expect run_command("build pads --sort -o out") == CommandResult {}
+    expect read_file("out") == sorted
+    expect run_command("build out --sort") == CommandResult { stdout: sorted }
+  })
+}
+
+test "--sort then goes by product and bus, whatever the checksum" with scenarios {
+  series = line_for("030000005e040000120b000005050000", "Series")
+  one = line_for("030000005e040000ea02000001030000", "One")
+  wireless = line_for("050000005e0400008e02000000010000", "Wireless")
+  checked = line_for("0300b9815e0400008e02000014010000", "Checked")
+  with_tool(() => {
+    write_file("pads", [series, one, wireless, checked].join(""))
+    expect run_command("build --sort pads")
+      == CommandResult { stdout: [checked, wireless, one, series].join("") }
+  })
+}
+
+test "--sort puts the entries that have no vendor last, in text order" with scenarios {
+  xinput = line_for("xinput", "XInput")
+  shouted = line_for("5E048E02000000000000504944564944", "Older form")
+  written = line_for("5e048e02000000000000504944564944", "Older form")
+  moga = line_for("050000004d6f6761203220484944ab00", "Moga")
+  with_tool(() => {
+    write_file("pads", [xinput, shouted, sn30, moga, xbox].join(""))
+    expect run_command("build pads --sort")
+      == CommandResult { stdout: [xbox, sn30, moga, written, xinput].join("") }
+
+    // It's the text in the built list that counts, with its checksum and in lower case.
+    write_file(
+      "pads",
+      """
+        B0000000616263640000000000000000,Shouted
+        a0000000616263640000000000000000,Quiet
+        05000000616263640000000000000000,Checked,crc:0001
+        05000000717273740000000000000000,Unchecked
+
+        """,
+    )
+    expect run_command("build pads --sort") == CommandResult {
+      stdout: """
+        05000000717273740000000000000000,Unchecked,
+        05000100616263640000000000000000,Checked,
+        a0000000616263640000000000000000,Quiet,
+        b0000000616263640000000000000000,Shouted,
+
+        """,
+    }
+  })
+}
+
+test "--sort comes after the corrections and the layout" with scenarios {
+  twin = "03000000100800000100000000000000,Twin,a:b0,b:b1,platform:Windows,\n"
+  handheld = "19000000010000000100000001010000"
+  with_tool(() => {
+    write_file("pads", [switch_pro, twin, xbox, generic].join(""))
+    write_file("patch", "{handheld},Handheld,a:b0,b:b1\n-vendor:0079\n+vendor:045e,guide:b8\n")
+    write_file("layout", "for all except vendor:057e\nswap a b\n")
+    expect run_command("build pads patch --layout layout -p Linux --sort") == CommandResult {
+      stdout: """
+        {handheld},Handheld,b:b0,a:b1,platform:Linux,
+        {pad},Xbox,b:b0,a:b1,guide:b8,platform:Linux,
+        {switch_pro}
+        """,
+      stderr: "padlist: left out Windows (1 line)\n",
+    }
+  })
+}
+
+test "a device whose revision isn't listed receives the same entry from a sorted list"
+    with scenarios {
+  newer = "030000005e0400008e02000020010000"
+  unlisted = "030000005e0400008e02000099090000"
+  with_tool(() => {
+    write_file("pads", [xbox, line_for(newer, "Newer"), line_for(older, "Older")].join(""))
+    expect run_command("build pads --sort -o out") == CommandResult {}
+    expect read_file("out") == [xbox, line_for(older, "Older"), line_for(newer, "Newer")].join("")
+    expect run_command("explain {unlisted} {each("pads", "out")}").stdout.lines()[0]
+      == "{unlisted} receives Xbox: a match that ignores the revision"
+
+    // The first that's left after the corrections is the one that counts.
+    write_file("patch", "-{pad}\n")
+    expect run_command("build pads patch --sort").stdout
+      == line_for(newer, "Newer") + line_for(older, "Older")
+  })
+}
+
+test "--sort leaves the warnings in their order" with scenarios {
+  retro = "03000000790000001100000010010000,Retro Pad,back:b8,guide:b8,platform:Linux,\n"
+  with_tool(() => {
+    write_file("pads", [xbox, retro, generic].join(""))
+    sorted = [generic, retro, xbox].join("")
+    warning = "pads:2: Retro Pad: back:b8 and guide:b8 compete for one input\n"
+    expect run_command("build pads --sort") == CommandResult { stdout: sorted, stderr: warning }
+
+    write_file("patch", "+{pad},x:b0\n")
+    expect run_command("build pads patch --sort").stderr
+      == "patch:1: Xbox: a:b0 and x:b0 compete for one input\n{warning}"
+  })
+}
+
+test "--sort doesn't let a cut download through" with scenarios {
+  with_tool(() => {
+    write_file("download", "{switch_pro}{pad},Xbox,a:b0,b")
+    invalid = "download:2: `b` isn't a pair such as a:b0\n"
+    expect run_command("build download --sort")
+      == refused("{cut_short}{invalid}padlist: stopped by 1 invalid line (see --skip-invalid)\n")
+    expect_refusal("download --sort", "{cut_short}{invalid}{unusable}")
+  })
+}
+
+test "only a build takes --sort" with scenarios {
+  command = each("check", "show vendor:045e", "explain {pad}", "translate {pad}")
+  with_tool(() => {
+    expect run_command("{command} community --sort")
+      == refused("padlist: unknown option --sort (see --help)\n")
+  })
+}
+
 test "files that can't be used" with scenarios {
   with_tool(() => {
     expect run_command("build missing") == refused("padlist: missing: no such file or folder\n")
