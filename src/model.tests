@@ -331,6 +331,29 @@ fn received(rows: [Row], pad: Pad) -> (Row, Text)? {
   none
 }
 
+// Every pad here has a vendor, and `Pad.all` has each model's revisions from the lowest.
+fn sorted_rows(rows: [Row]) -> List<Row> {
+  models = Set.of(rows.map(row => (row.pad.vendor, lsusb(row.pad.product), row.pad.bus))).keys()
+  var sorted = List<Row>()
+  for model in models.sorted() {
+    for is_checked in [false, true] {
+      family = rows.filter(row => {
+        (row.pad.vendor, lsusb(row.pad.product), row.pad.bus) == model
+          and row.pad.is_checked == is_checked
+      })
+
+      sorted.extend(family.first_items(1))
+      for pad in Pad.all {
+        sorted += family.filter(row => row.pad == pad and pad != family[0].pad)
+      }
+    }
+  }
+
+  sorted
+}
+
+fn lsusb(word: Str) -> Text { "{word[2..]}{word[..2]}" }
+
 fn reaches(aim: Aim, rows: [Row]) -> Bool { rows.any(row => aim.has(row.pad)) }
 
 fn expected_layout_problems(blocks: [Block], rows: [Row]) -> List<Text> {
@@ -386,6 +409,12 @@ test "matches a plain model" (
     expect built.stderr.lines().filter(line => line.contains("conditions")).map(line => "{line}")
       == warnings
 
+    sorted = run_command("build {inputs} --sort")
+    expect sorted == CommandResult {
+      ..built,
+      stdout: sorted_rows(rows).map(row => "{row_text(row, layout)}\n").join(""),
+    }
+
     write_file("out", "last list\n")
     saved = run_command("build {strict} -o out")
     expect (saved.exit_code, read_file("out"))
@@ -414,10 +443,12 @@ test "matches a plain model" (
       == problems
     expect (judged.exit_code == 2) == not problems.is_empty()
 
-    // The built list gives the same answers as its sources.
+    // The built list gives the same answers as its sources, sorted or not.
     write_file("built", built.stdout)
     expect run_command("build built").stdout == built.stdout
-    for arguments in [inputs, "built"] {
+    write_file("sorted", sorted.stdout)
+    expect run_command("build sorted --sort").stdout == sorted.stdout
+    for arguments in [inputs, "built", "sorted"] {
       explained = run_command("explain {id(pad)} {arguments}")
       lines = explained.stdout.lines()
       if received(rows, pad) is some((row, how)) {

@@ -43,6 +43,24 @@ test "$(wc -l < shown)" -eq 49500
 test "$(grep -c ',guide:b9,' shown)" -eq 49500
 test "$(grep -c ',b:b0,a:b1,' shown)" -eq 500
 
+# Sorting keeps each line, whatever the order of the base. These vendors are out of order at first.
+"$PROGRAM" build community --sort -o sorted
+sort community > expected
+sort sorted | cmp - expected
+awk '{ print substr($0, 11, 2) substr($0, 9, 2) }' sorted | LC_ALL=C sort -c
+sort -r community > reshuffled
+"$PROGRAM" build reshuffled --sort | cmp - sorted
+"$PROGRAM" build sorted --sort | cmp - sorted
+
+# All of them can be revisions of one model, whose first stays first.
+awk 'BEGIN {
+  for (i = 49999; i >= 0; i--) {
+    printf "030000005e0400008e020000%02x%02x0000,%d,\n", i % 256, int(i / 256), i
+  }
+}' > revisions
+{ echo 49999; seq 0 49998; } > expected
+"$PROGRAM" build revisions --sort | cut -d, -f2 | cmp - expected
+
 last=03000000c34f00000100000099090000
 "$PROGRAM" explain $last community fixes > explained
 grep -q 'receives Pad 49999: a match that ignores the revision' explained
