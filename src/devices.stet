@@ -148,6 +148,18 @@ pub proof fn model_keeps_the_product(a: Device, b: Device) {
   same_model_bytes(a, b)
 }
 
+// Revisions of one model stay together when they're sorted by vendor and product.
+pub proof fn model_keeps_the_numbers(a: Device, b: Device) {
+  require a.model == b.model
+
+  claim a.vendor == b.vendor and a.product == b.product
+  claim (a.vendor is none) == (a.product is none)
+  claim if a.vendor is none { a.revision == b.revision }
+
+  same_model_bytes(a, b)
+  model_keeps_the_product(a, b)
+}
+
 // So a match in all three is an exact match.
 pub proof fn split_loses_nothing(a: Device, b: Device) {
   require a.model == b.model, a.checksum == b.checksum, a.revision == b.revision

@@ -198,6 +198,10 @@ fn refuse_to_overwrite(inputs: [cli.File], out: Path) {
 fn built_lines(catalog: Catalog, sort: Bool) -> List<Text> {
   spec unsorted = catalog.entries().map(entry => entry.line(catalog.written_platform()))
   claim if sort { is_permutation(result, unsorted) } else { result == unsorted }
+  claim if sort {
+    result
+      == ordering.sorted(catalog.entries()).map(entry => entry.line(catalog.written_platform()))
+  }
 
   entries = if sort { ordering.sorted(catalog.entries()) } else { catalog.entries() }
   entries.map(entry => entry.line(catalog.written_platform()))
