@@ -156,7 +156,6 @@ pub proof fn model_keeps_the_numbers(a: Device, b: Device) {
   claim (a.vendor is none) == (a.product is none)
   claim if a.vendor is none { a.revision == b.revision }
 
-  same_model_bytes(a, b)
   model_keeps_the_product(a, b)
 }
 

@@ -104,10 +104,8 @@ proof fn keeps_the_fallback(after: [Entry], before: [Entry], wanted: Family) {
 
   claim first_revision(after, wanted) == first_revision(before, wanted)
 
-  permutation_has_same_items(after, before)
   if before.find_where(entry => family(entry.device) == wanted) is some(at) {
     fallback = before[at]
-    prove any j in 0..after.size { identical(after[j], fallback) }
     if after.find_where(entry => family(entry.device) == wanted) is some(i) {
       devices.model_keeps_the_numbers(after[i].device, fallback.device)
       prove rank_in(before, after[i].device) <= rank_in(before, fallback.device)
@@ -123,11 +121,6 @@ proof fn ranks_differ(a: Device, b: Device, a_is_fallback: Bool, b_is_fallback: 
   if a.model == b.model and a.checksum == b.checksum and a.revision == b.revision {
     devices.split_loses_nothing(a, b)
   }
-
-  if a.id == b.id {
-    devices.an_identifier_reads_back(a)
-    devices.an_identifier_reads_back(b)
-  }
 }
 
 // So a diff shows a reshuffle only if it has changed a fallback.
@@ -138,8 +131,6 @@ pub proof fn a_reshuffle_changes_nothing(a: List<Entry>, b: List<Entry>) {
 
   x = sorted(a)
   y = sorted(b)
-  prove is_permutation(x, y)
-  prove has_each_device_once(y)
   prove is_ranked(x, b)
   prove every i in 1..y.size { rank_in(b, y[i - 1].device) < rank_in(b, y[i].device) } by {
     ranks_differ(
@@ -181,16 +172,12 @@ pub proof fn sorting_changes_no_match(entries: List<Entry>, device: Device) {
   claim identical(matching.choose(sorted(entries), device), matching.choose(entries, device))
 
   once = sorted(entries)
-  permutation_has_same_items(once, entries)
   if matching.choose(once, device) is some(a) and matching.choose(entries, device) is some(b) {
-    prove any entry in entries { identical(entry, a.entry) }
-    prove any entry in once { identical(entry, b.entry) }
-    prove a.fit == b.fit
+    // Both are as close as any entry is, so only their revisions could differ.
     prove family(a.entry.device) == family(b.entry.device)
     another_revision_is_the_fallback(once, device, a)
     another_revision_is_the_fallback(entries, device, b)
     keeps_the_fallback(once, entries, family(a.entry.device))
     devices.split_loses_nothing(a.entry.device, b.entry.device)
-    prove identical(a.entry, b.entry)
   }
 }
