@@ -226,6 +226,73 @@ test "a line that's skipped doesn't give the list its platform" with scenarios {
   })
 }
 
+const linux_pads = """
+  {older},Xbox,a:b0,back:b8,platform:Linux,
+  {stick},Generic,a:b2,platform:Linux,
+
+  """
+
+fn unknown_platform(place: Str, name: Str) -> Text {
+  "{place}: `{name}` isn't a platform of the base or --platform, or Windows, Mac OS X, Linux, Android or iOS\n"
+}
+
+const stopped_by_one = "padlist: stopped by 1 invalid line (see --skip-invalid)\n"
+
+test "a correction's mistyped platform stops every command" with scenarios {
+  command = each("build", "build -o out", "check", "show {pad}", "explain {pad}", "translate {pad}")
+  name = each("Linux # our kernel", "Linx")
+  with_tool(() => {
+    write_file("pads", linux_pads)
+    write_file("patch", "+{older},a:b5,platform:{name}\n")
+    expect run_command("{command} pads patch -p Linux")
+      == refused("{unknown_platform("patch:1", name)}{stopped_by_one}")
+    expect read_file("out") == "last list\n"
+  })
+}
+
+test "a mistyped platform is skipped like any invalid line, and labels no entry" with scenarios {
+  (option, label) = each(("", ""), ("-p Linux", "platform:Linux,"))
+  with_tool(() => {
+    write_file("pads", "{older},Xbox,a:b0,back:b8,\n{stick},Generic,a:b2,\n")
+    write_file("patch", "+{stick},b:b1\n+{older},a:b5,platform:Linx\n")
+    expect run_command("build pads patch --skip-invalid {option}") == CommandResult {
+      stdout: "{older},Xbox,a:b0,back:b8,{label}\n{stick},Generic,a:b2,b:b1,{label}\n",
+      stderr: unknown_platform("patch:2", "Linx"),
+    }
+  })
+}
+
+test "a correction for a platform of the base, or a usual one, is left out" with scenarios {
+  with_tool(() => {
+    haiku = "030000007e0500000920000011810000,Switch Pro a:b0,b:b1,platform:Haiku,\n"
+    write_file("pads", linux_pads + haiku)
+    write_file(
+      "patch",
+      """
+        +{older},a:b5,platform:haiku
+        +{older},a:b6,platform:mac os x
+        -{stick},platform:Android
+        +{older},b:b1,platform:Linux
+
+        """,
+    )
+    expect run_command("build pads patch -p Linux") == CommandResult {
+      stdout: "{older},Xbox,a:b0,back:b8,b:b1,platform:Linux,\n{stick},Generic,a:b2,platform:Linux,\n",
+      stderr: "padlist: left out Haiku (2 lines), mac os x (1 line), Android (1 line)\n",
+    }
+  })
+}
+
+test "a mistyped platform is reported even if it makes the lists name several" with scenarios {
+  with_tool(() => {
+    write_file("pads", linux_pads)
+    write_file("patch", "+{older},a:b5,platform:Linx\n")
+    choose = "padlist: --platform has to choose one of: Linux (2 lines), Linx (1 line)\n"
+    expect run_command("build pads patch {each("", "--skip-invalid")}")
+      == refused("{unknown_platform("patch:1", "Linx")}{choose}")
+  })
+}
+
 const sticks = "{pad},Pad,a:b0,leftx:a0,lefty:a1~,platform:Linux,\n"
 
 test "correcting half of a whole stick stops every command" with scenarios {
