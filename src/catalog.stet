@@ -345,6 +345,15 @@ pub fn merge(
 
   claim result.1.is_empty() or has_an_invalid_line(lists, platform)
 
+  // A line is never just left out, unless its platform is a real one.
+  claim every list in lists {
+    every index, line in list.lines {
+      if layering.has_a_doubtful_platform(line, lists[0], platform) {
+        is_reported(list, index, result.1)
+      }
+    }
+  }
+
   var catalog = Catalog { platform, layout }, problems = List<Problem>()
   for n, list in lists {
     invariant catalog.base_has_entries == (n > 0 and base_has_an_entry(lists, platform))

@@ -119,6 +119,12 @@ pub spec fn is_reported(list: Source, index: Int, problems: [Problem]) -> Bool {
   }
 }
 
+// Nothing shows that the line's platform is a real one, so the line may have been meant for this
+// run.
+pub spec fn has_a_doubtful_platform(line: [u8], base: Source, wanted: Text?) -> Bool {
+  any name in platforms.platforms_of(line) { not platforms.is_real(name, base, wanted) }
+}
+
 spec fn leaves_alone(lines: [List<u8>], platform: Text?, device: Device) -> Bool {
   every line in lines {
     if change_in(line, platform) is some(change) { not change.is_aimed_at(device) }

@@ -583,6 +583,68 @@ test "a line for another platform is counted once, whatever else it holds" (
   })
 }
 
+// Names that have one key are one platform.
+table Name     | text: Str            | key: Str   | is_usual: Bool {
+  linux        | "Linux"              | "linux"    | true
+  shouted      | "LINUX"              | "linux"    | true
+  windows      | "windows"            | "windows"  | true
+  mac          | "MAC OS X"           | "mac"      | true
+  android      | "Android"            | "android"  | true
+  ios          | "IOS"                | "ios"      | true
+  typo         | "Linx"               | "typo"     | false
+  remark       | "Linux # our kernel" | "remark"   | false
+  accented     | "système"            | "accented" | false
+  half_shouted | "SYSTèME"            | "accented" | false
+  all_shouted  | "SYSTÈME"            | "other"    | false
+}
+
+fn platform_pairs(names: [Name]) -> Text { names.map(name => "platform:{name.text},").join("") }
+
+test "a correction is applied or reported, unless it's for another real platform" (
+  in_base: List<Name>,
+  in_fixes: List<(Name, Name?)>,
+  wanted: Name,
+) with scenarios {
+  // Each correction has an entry of its own to amend.
+  ids = List.filled_by(in_fixes.size, n => "0300000001000000{n.hex(4)}000000000000")
+  var base = "xinput,Pad,{platform_pairs([wanted])}\n-xinput\n"
+  for listed in ids { base.add("{listed},Pad\n") }
+  for name in in_base { base.add("xinput,Pad,oops,{platform_pairs([name])}\n") }
+
+  var fixes = "", built = "", reported = List<Text>()
+  var left_out = in_base.count(name => name.key != wanted.key)
+  for index, (first, second) in in_fixes {
+    names: List<Name> = if second is some(name) { [first, name] } else { [first] }
+    fixes.add("+{ids[index]},a:b0,{platform_pairs(names)}\n")
+    are_real = names.all(name => {
+      name.is_usual or (in_base + [wanted]).any(other => other.key == name.key)
+    })
+
+    is_own = names.any(name => name.key == wanted.key)
+    is_applied = is_own and names.size == 1
+    built.add("{ids[index]},Pad,{if is_applied { "a:b0," } else { "" }}\n")
+    if not are_real or (is_own and not is_applied) { reported.push("fixes:{index + 1}:") }
+    if are_real {
+      left_out += Set.of(names.map(name => name.key)).count(key => key != wanted.key)
+    }
+  }
+
+  scenarios.run(main.main, autostart: false, () => {
+    write_file("base", base)
+    write_file("fixes", fixes)
+    ended = run_command("show vendor:0001 base fixes --skip-invalid -p '{wanted.text}'")
+    expect ended.stdout.lines().map(line => "{line.cut_text("platform:").0}\n").join("") == built
+
+    messages = ended.stderr.lines()
+    places = messages.map(line => "{line.cut(' ').0}")
+    expect places.filter(place => place.starts_with("fixes:")) == reported
+    counts = messages
+      .filter(line => line.starts_with("padlist: left out"))
+      .flat_map(line => line.split('(').filter_map(part => part.cut(' ').0.to_int()))
+    expect counts.sum() == left_out
+  })
+}
+
 table Label | pair: Str {
   unnamed   | ""
   usual     | "platform:Linux,"

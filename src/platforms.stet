@@ -26,6 +26,22 @@ pub fn named_in(line: [u8]) -> List<Text> {
   names
 }
 
+// A comment names none, and nor does a line that has a control character.
+pub spec fn platforms_of(line: [u8]) -> [Text] {
+  bytes = (sources.content(line) catch _ { none }) else return []
+  named_in(bytes)
+}
+
+// It's the one that was asked for, one that the base names or one of the five usual ones.
+pub spec fn is_real(name: Str, base: Source, wanted: Text?) -> Bool {
+  key = name.lower_ascii()
+  key is "windows" | "mac os x" | "linux" | "android" | "ios"
+    or (wanted is some(given) and given.lower_ascii() == key)
+    or any line in base.lines {
+      any other in platforms_of(line) { other.lower_ascii() == key }
+    }
+}
+
 pub fn is_for(line: [u8], platform: Text?) -> Bool {
   wanted = platform else return true
   names = named_in(line)
