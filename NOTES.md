@@ -1,7 +1,7 @@
 # Notes
 
 ## Open questions about the spec
-None.
+- Does a correction's mistyped platform count when the lists "name several platforms"? It's taken to, as any invalid line's does. So without `-p`, a base for Linux and a correction for `Linx` stop the run even with `--skip-invalid`. The line is reported too.
 
 ## Rules that must always hold
 1. An exact device match always beats a match that ignores the revision, and no device gets another model's entry.
@@ -16,6 +16,7 @@ None.
 10. A correction with a selector gives the same list as writing it out for every covered entry, or else changes none of them.
 11. A sorted list has just the lines that the unsorted one has, each once.
 12. Building a sorted list again with `--sort` gives the same list, byte for byte.
+13. A correction is never left out as another platform's unless the base names that platform, or it's Windows, Mac OS X, Linux, Android or iOS.
 
 ## Other rules
 Matching
@@ -41,8 +42,10 @@ Lists
 - An unknown control is an invalid line, and so is text that isn't UTF-8, outside a comment. The pairs `type` and `face` are passed on as they are.
 - A control character (U+0000 to U+001F, or U+007F to U+009F) makes any line invalid, and is refused in `--platform`. A tab in a line counts as a blank.
 - A built list keeps the tabs and direction marks inside a name. Reports and messages show them as U+FFFD.
-- Platforms are compared without case. Lines for other platforms are counted on standard error. They aren't parsed and needn't be UTF-8, so only a control character makes one invalid. A `--platform` that no line names is refused, unless no line names any.
-- Any name is allowed for a platform, so a mistyped one isn't refused. With `-p Linux`, a line for `platform:Linx` is left out and counted. Without `-p`, if no other line names a platform, every entry is written for Linx.
+- Lines for other platforms needn't be UTF-8, so only a control character makes one invalid. A `--platform` that no line names is refused, unless no line names any. A line that has an unknown platform doesn't count for that.
+- A base's invalid line still names its platform, unless it has a control character. A comment names none.
+- A later line that names two platforms is invalid if either is unknown.
+- If the choice of platform stops the run, the only invalid lines reported are those with an unknown platform.
 - Each written entry has the run's platform, if there is one. That's the one that a valid line first names, as it's spelled there, or else `--platform`.
 - `--out` can't be one of the inputs.
 

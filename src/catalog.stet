@@ -8,7 +8,7 @@ import ./layering {
   is_invalid, is_reported, is_unreadable,
 }
 import ./matching { Match, suits }
-import ./platforms
+import ./platforms { Scope }
 import ./selectors { Selector }
 import ./sources { Invalid, Place, Problem, Source }
 
@@ -23,7 +23,7 @@ pub data Displacement { device: Device, place: Place, earlier: Place }
 
 pub type Catalog {
   // Lines for any other platform are left out.
-  pub readonly platform: Text?,
+  pub readonly scope: Scope,
   // The platform as it's spelled by the first line that names one and is applied.
   named_platform: Text? = none,
   // It's applied to entries on their way out, so that corrections are in the lists' own terms.
@@ -40,7 +40,7 @@ pub type Catalog {
   }
 
 // The platform that each written entry has.
-pub fn Catalog.written_platform(self) -> Text? { @named_platform else @platform }
+pub fn Catalog.written_platform(self) -> Text? { @named_platform else @scope.wanted }
 
 // The device's own entry, before the layout.
 pub fn Catalog.entry(self, device: Device) -> Entry? { try @slots.get(device)?.entry }
@@ -48,7 +48,7 @@ pub fn Catalog.entry(self, device: Device) -> Entry? { try @slots.get(device)?.e
 // Called once the first list has been applied.
 fn Catalog.end_base(edit self) {
   claim @base_has_entries == any device: Device { @entry(device) is not none }
-  claim @platform == old @platform and @layout == old @layout
+  claim identical(@scope, old @scope) and @layout == old @layout
   claim every device: Device { identical(@entry(device), (old self).entry(device)) }
 
   @base_has_entries = @slots.any((_, slot) => slot.entry is not none)
@@ -85,7 +85,7 @@ spec fn Catalog.refuses(self, change: Change) -> Bool {
 
 fn Catalog.record(edit self, device: Device, take entry: Entry?, take event: Event) {
   proved require if entry is some(given) { given.device == device }
-  claim @platform == old @platform and @layout == old @layout
+  claim identical(@scope, old @scope) and @layout == old @layout
   claim every other: Device {
     identical(@entry(other), if other == device { entry } else { (old self).entry(other) })
   }
@@ -138,7 +138,7 @@ fn Catalog.amend(edit self, selector: Selector, amendment: Amendment, place: Pla
   spec change = Change.amend(selector, amendment)
   claim fails == (old self).refuses(change)
   claim if fails { identical(self, old self) }
-  claim @platform == old @platform and @layout == old @layout
+  claim identical(@scope, old @scope) and @layout == old @layout
   claim if succeeds {
     every device: Device {
       identical(@entry(device), after_change((old self).entry(device), change, device))
@@ -161,7 +161,7 @@ fn Catalog.amend(edit self, selector: Selector, amendment: Amendment, place: Pla
 fn Catalog.remove(edit self, selector: Selector, place: Place) {
   claim fails == (old self).refuses(:remove(selector))
   claim if fails { identical(self, old self) }
-  claim @platform == old @platform and @layout == old @layout
+  claim identical(@scope, old @scope) and @layout == old @layout
   claim every device: Device {
     identical(@entry(device), if selector.covers(device) { none } else { (old self).entry(device) })
   }
@@ -184,7 +184,7 @@ fn Catalog.remove(edit self, selector: Selector, place: Place) {
 fn Catalog.apply(edit self, change: Change, place: Place) {
   claim fails == (old self).refuses(change)
   claim if fails { identical(self, old self) }
-  claim @platform == old @platform and @layout == old @layout
+  claim identical(@scope, old @scope) and @layout == old @layout
   claim if succeeds {
     every device: Device {
       identical(@entry(device), after_change((old self).entry(device), change, device))
@@ -307,10 +307,10 @@ pub fn Catalog.unsettled_displacements(self) -> List<Displacement> {
 }
 
 fn Catalog.add_line(edit self, line: [u8], place: Place) {
-  spec change = change_in(line, old @platform)
-  claim @platform == old @platform and @layout == old @layout
+  spec change = change_in(line, old @scope)
+  claim identical(@scope, old @scope) and @layout == old @layout
   claim fails
-    == (is_unreadable(line, old @platform) or (change is some(asked) and (old self).refuses(asked)))
+    == (is_unreadable(line, old @scope) or (change is some(asked) and (old self).refuses(asked)))
   claim if fails { identical(self, old self) }
   claim if succeeds {
     every device: Device {
@@ -319,9 +319,11 @@ fn Catalog.add_line(edit self, line: [u8], place: Place) {
   }
 
   bytes = sources.content(line) else return
-  if not platforms.is_for(bytes, @platform) { return }
+  names = platforms.named_in(bytes)
+  @scope.refuse_unknown(names)
+  if not @scope.includes(names) { return }
   @apply(Change.parse(sources.decode(bytes)), place)
-  if @named_platform is none { @named_platform = platforms.named_in(bytes).first() }
+  if @named_platform is none { @named_platform = names.first() }
 }
 
 // A line that has a problem changes nothing.
@@ -330,62 +332,63 @@ pub fn merge(
   platform: Text? = none,
   layout: [Section] = [],
 ) -> (Catalog, List<Problem>) {
-  claim result.0.platform == platform and result.0.layout == layout
-  claim result.0.base_has_entries == base_has_an_entry(lists, platform)
+  spec scope = Scope(lists, platform)
+  claim identical(result.0.scope, scope) and result.0.layout == layout
+  claim result.0.base_has_entries == base_has_an_entry(lists, scope)
   claim every device: Device {
-    identical(result.0.entry(device), after_lists(lists, platform, device))
+    identical(result.0.entry(device), after_lists(lists, scope, device))
   }
 
   // Every invalid line is reported with its place, and there's no problem without one.
   claim every n, list in lists {
     every index in 0..list.lines.size {
-      if is_invalid(lists[..n], list.lines, index, platform) { is_reported(list, index, result.1) }
+      if is_invalid(lists[..n], list.lines, index, scope) { is_reported(list, index, result.1) }
     }
   }
 
-  claim result.1.is_empty() or has_an_invalid_line(lists, platform)
+  claim result.1.is_empty() or has_an_invalid_line(lists, scope)
 
   // A line is never just left out, unless its platform is a real one.
-  claim every list in lists {
+  claim every n, list in lists {
     every index, line in list.lines {
       if layering.has_a_doubtful_platform(line, lists[0], platform) {
         is_reported(list, index, result.1)
       }
     }
+  } by {
+    layering.a_doubtful_platform_is_invalid(lists, platform, scope, n, index)
   }
 
-  var catalog = Catalog { platform, layout }, problems = List<Problem>()
+  var catalog = Catalog { scope: Scope(lists, platform), layout }, problems = List<Problem>()
   for n, list in lists {
-    invariant catalog.base_has_entries == (n > 0 and base_has_an_entry(lists, platform))
+    invariant catalog.base_has_entries == (n > 0 and base_has_an_entry(lists, scope))
     invariant every device: Device {
-      identical(catalog.entry(device), after_lists(lists[..n], platform, device))
+      identical(catalog.entry(device), after_lists(lists[..n], scope, device))
     }
 
     for index, line in list.lines {
-      invariant problems.is_empty() or has_an_invalid_line(lists, platform)
+      invariant problems.is_empty() or has_an_invalid_line(lists, scope)
       invariant every device: Device {
         identical(
           catalog.entry(device),
-          after_lines(lists[..n], list.lines[..index], platform, device),
+          after_lines(lists[..n], list.lines[..index], scope, device),
         )
       }
 
       invariant every m in 0..n {
         every i in 0..lists[m].lines.size {
-          if is_invalid(lists[..m], lists[m].lines, i, platform) {
-            is_reported(lists[m], i, problems)
-          }
+          if is_invalid(lists[..m], lists[m].lines, i, scope) { is_reported(lists[m], i, problems) }
         }
       }
 
       invariant every i in 0..index {
-        if is_invalid(lists[..n], list.lines, i, platform) { is_reported(list, i, problems) }
+        if is_invalid(lists[..n], list.lines, i, scope) { is_reported(list, i, problems) }
       }
 
       // The catalog is at this point in the lists, so it refuses just the invalid lines.
-      prove if change_in(line, platform) is some(change) {
+      prove if change_in(line, scope) is some(change) {
         catalog.refuses(change)
-          == layering.is_refused(change, lists[..n], list.lines[..index], platform)
+          == layering.is_refused(change, lists[..n], list.lines[..index], scope)
       }
 
       place = list.place(index)

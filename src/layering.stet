@@ -2,15 +2,16 @@
 import ./changes { Change }
 import ./devices { Device }
 import ./entries { Amendment, Entry, splits_a_stick }
-import ./platforms
+import ./platforms { Scope, named_in }
 import ./selectors { Selector }
 import ./sources { Problem, Source }
 
 // What a line asks for. It's none for a comment, an unreadable line or one for another platform.
-pub spec fn change_in(line: [u8], platform: Text?) -> Change? {
+pub spec fn change_in(line: [u8], scope: Scope) -> Change? {
   opaque
   bytes = try (sources.content(line) catch _ { none })
-  if not platforms.is_for(bytes, platform) { return none }
+  names = named_in(bytes)
+  if not scope.knows_all(names) or not scope.includes(names) { return none }
   Change.parse(sources.decode(bytes)) catch _ { none }
 }
 
@@ -24,20 +25,15 @@ pub spec fn is_in_the_way(before: Entry?, change: Change, device: Device) -> Boo
 
 // After the earlier lists and these lines, the change is a correction that covers no entry, or that
 // any one entry is in the way of.
-pub spec fn is_refused(
-  change: Change,
-  earlier: [Source],
-  lines: [List<u8>],
-  platform: Text?,
-) -> Bool {
+pub spec fn is_refused(change: Change, earlier: [Source], lines: [List<u8>], scope: Scope) -> Bool {
   decreases (earlier.size, 2 * lines.size + 2)
 
   covers_an_entry = any device: Device {
-    change.is_aimed_at(device) and after_lines(earlier, lines, platform, device) is not none
+    change.is_aimed_at(device) and after_lines(earlier, lines, scope, device) is not none
   }
 
   is_blocked = any device: Device {
-    is_in_the_way(after_lines(earlier, lines, platform, device), change, device)
+    is_in_the_way(after_lines(earlier, lines, scope, device), change, device)
   }
 
   change is not :put(_) and (not covers_an_entry or is_blocked)
@@ -63,53 +59,54 @@ pub spec fn after_change(before: Entry?, change: Change?, device: Device) -> Ent
 pub spec fn after_lines(
   earlier: [Source],
   lines: [List<u8>],
-  platform: Text?,
+  scope: Scope,
   device: Device,
 ) -> Entry? {
   decreases (earlier.size, 2 * lines.size + 1)
 
-  last = lines.last() else return after_lists(earlier, platform, device)
-  before = after_lines(earlier, lines[..lines.size - 1], platform, device)
-  change = change_in(last, platform)
-  if change is some(asked) and is_refused(asked, earlier, lines[..lines.size - 1], platform) {
+  last = lines.last() else return after_lists(earlier, scope, device)
+  before = after_lines(earlier, lines[..lines.size - 1], scope, device)
+  change = change_in(last, scope)
+  if change is some(asked) and is_refused(asked, earlier, lines[..lines.size - 1], scope) {
     return before
   }
 
   after_change(before, change, device)
 }
 
-pub spec fn after_lists(lists: [Source], platform: Text?, device: Device) -> Entry? {
+pub spec fn after_lists(lists: [Source], scope: Scope, device: Device) -> Entry? {
   decreases (lists.size, 0)
 
   last = lists.last() else return none
-  after_lines(lists[..lists.size - 1], last.lines, platform, device)
+  after_lines(lists[..lists.size - 1], last.lines, scope, device)
 }
 
 // The first list is the base.
-pub spec fn base_has_an_entry(lists: [Source], platform: Text?) -> Bool {
-  not lists.is_empty()
-    and any device: Device { after_lists(lists[..1], platform, device) is not none }
+pub spec fn base_has_an_entry(lists: [Source], scope: Scope) -> Bool {
+  not lists.is_empty() and any device: Device { after_lists(lists[..1], scope, device) is not none }
 }
 
-pub spec fn is_unreadable(line: [u8], platform: Text?) -> Bool {
+pub spec fn is_unreadable(line: [u8], scope: Scope) -> Bool {
   opaque
   bytes = (sources.content(line) catch _ { return true }) else return false
-  if not platforms.is_for(bytes, platform) { return false }
+  names = named_in(bytes)
+  if not scope.knows_all(names) { return true }
+  if not scope.includes(names) { return false }
   text = sources.decode(bytes) catch _ { return true }
   Change.parse(text) fails _
 }
 
 // The line can't be read, or what it asks is refused at that point.
-pub spec fn is_invalid(earlier: [Source], lines: [List<u8>], index: Int, platform: Text?) -> Bool {
+pub spec fn is_invalid(earlier: [Source], lines: [List<u8>], index: Int, scope: Scope) -> Bool {
   opaque
   line = lines.get(index) else return false
-  change = change_in(line, platform) else return is_unreadable(line, platform)
-  is_refused(change, earlier, lines[..index], platform)
+  change = change_in(line, scope) else return is_unreadable(line, scope)
+  is_refused(change, earlier, lines[..index], scope)
 }
 
-pub spec fn has_an_invalid_line(lists: [Source], platform: Text?) -> Bool {
+pub spec fn has_an_invalid_line(lists: [Source], scope: Scope) -> Bool {
   any n, list in lists {
-    any index in 0..list.lines.size { is_invalid(lists[..n], list.lines, index, platform) }
+    any index in 0..list.lines.size { is_invalid(lists[..n], list.lines, index, scope) }
   }
 }
 
@@ -125,9 +122,26 @@ pub spec fn has_a_doubtful_platform(line: [u8], base: Source, wanted: Text?) -> 
   any name in platforms.platforms_of(line) { not platforms.is_real(name, base, wanted) }
 }
 
-spec fn leaves_alone(lines: [List<u8>], platform: Text?, device: Device) -> Bool {
+pub proof fn a_doubtful_platform_is_invalid(
+  lists: [Source],
+  wanted: Text?,
+  scope: Scope,
+  n: Int,
+  index: Int,
+) {
+  require 0 <= n < lists.size, 0 <= index < lists[n].lines.size
+  require every name: Text {
+    scope.knows(name) == platforms.is_real(name, lists[0], wanted)
+  }
+
+  claim if has_a_doubtful_platform(lists[n].lines[index], lists[0], wanted) {
+    is_invalid(lists[..n], lists[n].lines, index, scope)
+  }
+}
+
+spec fn leaves_alone(lines: [List<u8>], scope: Scope, device: Device) -> Bool {
   every line in lines {
-    if change_in(line, platform) is some(change) { not change.is_aimed_at(device) }
+    if change_in(line, scope) is some(change) { not change.is_aimed_at(device) }
   }
 }
 
@@ -160,48 +174,40 @@ pub proof fn the_last_line_wins(
   lists: [Source],
   n: Int,
   index: Int,
-  platform: Text?,
+  scope: Scope,
   change: Change,
   device: Device,
 ) {
   require 0 <= n < lists.size, 0 <= index < lists[n].lines.size
-  require identical(change_in(lists[n].lines[index], platform), change), change.is_aimed_at(device)
-  require leaves_alone(lists[n].lines[index + 1..], platform, device)
-  require every later in lists[n + 1..] { leaves_alone(later.lines, platform, device) }
+  require identical(change_in(lists[n].lines[index], scope), change), change.is_aimed_at(device)
+  require leaves_alone(lists[n].lines[index + 1..], scope, device)
+  require every later in lists[n + 1..] { leaves_alone(later.lines, scope, device) }
 
-  spec before = after_lines(lists[..n], lists[n].lines[..index], platform, device)
-  spec merged = after_lists(lists, platform, device)
+  spec before = after_lines(lists[..n], lists[n].lines[..index], scope, device)
+  spec merged = after_lists(lists, scope, device)
   claim if change is :put(entry) { identical(merged, entry) }
   claim if change is :remove(_) { merged is none }
   claim if change is :amend(_, amendment)
       and before is some(entry)
-      and not is_refused(change, lists[..n], lists[n].lines[..index], platform) {
+      and not is_refused(change, lists[..n], lists[n].lines[..index], scope) {
     identical(merged, entry.amended(amendment))
   }
 
-  other_lists_change_nothing(lists, n + 1, platform, device)
-  other_lines_change_nothing(lists[..n], lists[n].lines, index + 1, platform, device)
+  other_lists_change_nothing(lists, n + 1, scope, device)
+  other_lines_change_nothing(lists[..n], lists[n].lines, index + 1, scope, device)
 }
 
 // A device that the corrections aren't aimed at keeps what the first lists gave it.
-pub proof fn other_lists_change_nothing(
-  lists: [Source],
-  count: Int,
-  platform: Text?,
-  device: Device,
-) {
+pub proof fn other_lists_change_nothing(lists: [Source], count: Int, scope: Scope, device: Device) {
   require 0 <= count <= lists.size
-  require every later in lists[count..] { leaves_alone(later.lines, platform, device) }
+  require every later in lists[count..] { leaves_alone(later.lines, scope, device) }
 
-  claim identical(
-    after_lists(lists, platform, device),
-    after_lists(lists[..count], platform, device),
-  )
+  claim identical(after_lists(lists, scope, device), after_lists(lists[..count], scope, device))
 
   if count < lists.size {
     earlier = lists[..lists.size - 1]
-    other_lists_change_nothing(earlier, count, platform, device)
-    other_lines_change_nothing(earlier, lists[lists.size - 1].lines, 0, platform, device)
+    other_lists_change_nothing(earlier, count, scope, device)
+    other_lines_change_nothing(earlier, lists[lists.size - 1].lines, 0, scope, device)
   }
 }
 
@@ -209,17 +215,17 @@ proof fn other_lines_change_nothing(
   earlier: [Source],
   lines: [List<u8>],
   count: Int,
-  platform: Text?,
+  scope: Scope,
   device: Device,
 ) {
-  require 0 <= count <= lines.size, leaves_alone(lines[count..], platform, device)
+  require 0 <= count <= lines.size, leaves_alone(lines[count..], scope, device)
 
   claim identical(
-    after_lines(earlier, lines, platform, device),
-    after_lines(earlier, lines[..count], platform, device),
+    after_lines(earlier, lines, scope, device),
+    after_lines(earlier, lines[..count], scope, device),
   )
 
   if count < lines.size {
-    other_lines_change_nothing(earlier, lines[..lines.size - 1], count, platform, device)
+    other_lines_change_nothing(earlier, lines[..lines.size - 1], count, scope, device)
   }
 }

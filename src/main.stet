@@ -9,7 +9,7 @@ import ./devices { Device }
 import ./layering { base_has_an_entry }
 import ./layouts { Section, Swap }
 import ./ordering
-import ./platforms { Platform, Tally }
+import ./platforms { Platform, Scope, Tally }
 import ./reports
 import ./samples
 import ./selectors { Selector }
@@ -86,12 +86,13 @@ fn read_source(path: Path?) -> Source {
 
 fn listed(tallies: [Tally]) -> Text { tallies.map(tally => "{tally}").join(", ") }
 
-fn check_platforms(lists: [Source], wanted: Platform?) {
-  left_out = platforms.left_out(lists, wanted) catch e {
+fn check_platforms(lists: [Source], scope: Scope) {
+  left_out = scope.left_out(lists) catch e {
+    warn_of(scope.problems(lists))  // A mistyped platform may be the cause.
     fail Failure.bad_input("--platform has to choose one of: {listed(e.platforms)}")
   }
 
-  // This is how a mistyped platform in a correction gets noticed.
+  // This is how a mistyped platform in the base gets noticed.
   if not left_out.is_empty() { warn("padlist: left out {listed(left_out)}") }
 }
 
@@ -115,7 +116,7 @@ fn flaw_in_base(base: Source, catalog: Catalog) -> Text? {
   }
 
   if catalog.base_has_entries { return none }
-  platform = catalog.platform else return "{base.name}: the base has no entries"
+  platform = catalog.scope.wanted else return "{base.name}: the base has no entries"
   "{base.name}: the base has no entries for {platform}"
 }
 
@@ -132,7 +133,7 @@ fn load(options: Options, lists: Lists, needs_base: Bool = false) -> Catalog {
   claim if succeeds { result.layout_problems().is_empty() }
   claim if succeeds and needs_base {
     any merge(layers, platform, _) returned _ {
-      base_has_an_entry(layers, platform) and not layers[0].ends_mid_line
+      base_has_an_entry(layers, Scope(layers, platform)) and not layers[0].ends_mid_line
     }
   }
 
@@ -144,7 +145,7 @@ fn load(options: Options, lists: Lists, needs_base: Bool = false) -> Catalog {
   flaw = if needs_base { flaw_in_base(layers[0], catalog) } else { none }
   if flaw is some(message) { warn(message) }
 
-  check_platforms(layers, options.platform)
+  check_platforms(layers, catalog.scope)
   warn_of(problems)
   layout_problems = catalog.layout_problems()
   warn_of(layout_problems)
@@ -216,7 +217,7 @@ fn build(options: Options, lists: Lists, out: Path?, sort: Bool) -> u8 {
   // The list is never empty, and never comes from a base that gave no device an entry.
   claim before write_lines(_, lines) { not lines.is_empty() }
   claim before write_lines(_, _) {
-    any merge(layers, platform, _) returned _ { base_has_an_entry(layers, platform) }
+    any merge(layers, platform, _) returned _ { base_has_an_entry(layers, Scope(layers, platform)) }
   }
 
   if out is some(path) {

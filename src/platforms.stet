@@ -1,6 +1,6 @@
 // A list can cover several platforms, which number a device's inputs differently. Each run is for
 // one of them. A line that names no platform is for all.
-import ./sources { Source }
+import ./sources { Invalid, Problem, Source }
 
 pub type Platform = Text where is_one_name(it), "has to be one name, such as Linux"
 
@@ -32,20 +32,95 @@ pub spec fn platforms_of(line: [u8]) -> [Text] {
   named_in(bytes)
 }
 
+spec fn has_key(names: [Text], key: Text) -> Bool {
+  any name in names { name.lower_ascii() == key }
+}
+
 // It's the one that was asked for, one that the base names or one of the five usual ones.
 pub spec fn is_real(name: Str, base: Source, wanted: Text?) -> Bool {
   key = name.lower_ascii()
   key is "windows" | "mac os x" | "linux" | "android" | "ios"
     or (wanted is some(given) and given.lower_ascii() == key)
-    or any line in base.lines {
-      any other in platforms_of(line) { other.lower_ascii() == key }
-    }
+    or any line in base.lines { has_key(platforms_of(line), key) }
 }
 
-pub fn is_for(line: [u8], platform: Text?) -> Bool {
-  wanted = platform else return true
-  names = named_in(line)
+// The platforms that a line names. The merge reports a line that can't be read.
+fn names_of(line: [u8]) -> List<Text> {
+  claim result == platforms_of(line)
+
+  bytes = (sources.content(line) catch _ { none }) else return []
+  named_in(bytes)
+}
+
+// The platforms that these lines name, in lower case.
+fn keys_in(lines: [List<u8>]) -> Set<Text> {
+  claim every key: Text {
+    result.has(key) == any line in lines { has_key(platforms_of(line), key) }
+  }
+
+  var keys = Set<Text>()
+  for at, line in lines {
+    invariant every key: Text {
+      keys.has(key) == any done in lines[..at] { has_key(platforms_of(done), key) }
+    }
+
+    keys.extend(names_of(line).map(name => name.lower_ascii()))
+  }
+
+  keys
+}
+
+// Which platform a run is for, and which others its lines may name.
+pub type Scope {
+  pub readonly wanted: Text?,
+  // These are in lower case. They include all that the base names, so only a later list's line can
+  // name another.
+  known: Set<Text>,
+}
+
+pub fn Scope.new(lists: [Source], wanted: Text?) -> Scope {
+  claim result.wanted == wanted
+  claim if lists.first() is some(base) {
+    every name: Text { result.knows(name) == is_real(name, base, wanted) }
+  }
+
+  var known = if lists.first() is some(base) { keys_in(base.lines) } else { Set<Text>() }
+  known.extend(["windows", "mac os x", "linux", "android", "ios"])
+  if wanted is some(name) { known.add(name.lower_ascii()) }
+  Scope { wanted, known }
+}
+
+pub fn Scope.knows(self, name: Str) -> Bool { @known.has(name.lower_ascii()) }
+
+pub fn Scope.knows_all(self, names: [Text]) -> Bool { names.all(name => @knows(name)) }
+
+// An unknown platform is probably mistyped, so a line that names one is invalid.
+pub fn Scope.refuse_unknown(self, names: [Text]) {
+  claim succeeds == @knows_all(names)
+
+  name = names.first_where(each => not @knows(each)) else return
+  usual = "Windows, Mac OS X, Linux, Android or iOS"
+  fail Invalid { reason: "`{name}` isn't a platform of the base or --platform, or {usual}" }
+}
+
+// Whether a line that names these platforms is for this run.
+pub fn Scope.includes(self, names: [Text]) -> Bool {
+  wanted = @wanted else return true
   names.is_empty() or names.any(name => name.equals_no_case_ascii(wanted))
+}
+
+// The lines that name an unknown platform.
+pub fn Scope.problems(self, lists: [Source]) -> List<Problem> {
+  var problems = List<Problem>()
+  for list in lists {
+    for index, line in list.lines {
+      @refuse_unknown(names_of(line)) catch e {
+        problems.push(Problem { place: list.place(index), reason: e.reason })
+      }
+    }
+  }
+
+  problems
 }
 
 // A platform as it's first spelled, and how many lines name it.
@@ -55,14 +130,14 @@ pub Tally is Shown {
   fn text(self) -> Text { "{@name} ({@lines.with_noun("line", "lines")})" }
 }
 
-fn tally(lists: [Source]) -> List<Tally> {
+fn tally(lists: [Source], is_counted: fn([Text]) -> Bool) -> List<Tally> {
   var tallies = Map<Text, Tally>()
   for list in lists {
     for line in list.lines {
-      // The merge reports the problems.
-      bytes = (sources.content(line) catch _ { none }) else continue
+      names = names_of(line)
+      if not is_counted(names) { continue }
       var counted = Set<Text>()
-      for name in named_in(bytes) {
+      for name in names {
         key = name.lower_ascii()
         edit found = tallies.get_or_insert(key, Tally { name, lines: 0 })
         if counted.add(key) { found.lines += 1 }
@@ -77,13 +152,15 @@ fn tally(lists: [Source]) -> List<Tally> {
 pub data Unclear { platforms: List<Tally> }
 
 // If no platform is asked for, the lists may only name one, and so nothing is left out.
-pub fn left_out(lists: [Source], wanted: Platform?) -> List<Tally> {
-  platforms = tally(lists)
-  name = wanted else {
+pub fn Scope.left_out(self, lists: [Source]) -> List<Tally> {
+  name = @wanted else {
+    platforms = tally(lists, _ => true)
     if platforms.size > 1 { fail Unclear { platforms } }
     return []
   }
 
+  // A line that names an unknown platform is invalid, and not another platform's.
+  platforms = tally(lists, names => @knows_all(names))
   others = platforms.filter(each => not each.name.equals_no_case_ascii(name))
   if not others.is_empty() and others.size == platforms.size { fail Unclear { platforms } }
   others

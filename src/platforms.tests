@@ -1,3 +1,8 @@
+// Whether the line, as the base's only one, is for this platform.
+fn is_for(line: [u8], platform: Str) -> Bool {
+  Scope([Source { name: "base", lines: [line] }], platform).includes(named_in(line))
+}
+
 test "a line is for the platform that it names, or for all if it names none" {
   (pairs, is_for_linux) = each(
     ("a:b0", true),
@@ -19,7 +24,7 @@ test "a line whose platform isn't UTF-8 reaches the parser, which reports it" {
 
 test "a line counts once for each platform that it names" {
   line = concat(["xinput,Pad,platform:iOS,platform:Windows,platform:IOS"])
-  expect tally([Source { name: "list", lines: [line] }]).map(each => "{each}")
+  expect tally([Source { name: "list", lines: [line] }], _ => true).map(each => "{each}")
     == ["iOS (1 line)", "Windows (1 line)"]
 }
 
