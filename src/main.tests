@@ -293,6 +293,62 @@ test "a mistyped platform is reported even if it makes the lists name several" w
   })
 }
 
+fn missing_comma(place: Str, text: Str) -> Text {
+  "{place}: `{text}` ends like a binding, so a comma may be missing\n"
+}
+
+test "a missing comma before a binding stops the build" with scenarios {
+  (line, text) = each(
+    ("{older},Pad a:b1,b:b0", "Pad a:b1"),
+    ("{older},Pada:b1,b:b0", "Pada:b1"),
+    ("+{older},type:xbox360 a:b1", "xbox360 a:b1"),
+    ("+{older},crc:81b9 a:b1", "81b9 a:b1"),
+  )
+  with_tool(() => {
+    write_file("pads", linux_pads)
+    write_file("patch", "{line}\n")
+    expect run_command("build pads patch")
+      == refused("{missing_comma("patch:1", text)}{stopped_by_one}")
+  })
+}
+
+test "a missing comma is found in every list, and other colons are allowed" with scenarios {
+  with_tool(() => {
+    switch = "030000007e0500000920000011810000,Switch Proa:b0,b:b1,platform:Linux,\n"
+    write_file("pads", linux_pads + switch)
+    write_file(
+      "patch",
+      """
+        +{older},type:xbox360 dpup:h0.1,b:b1
+        +vendor:045e,name:Stick lefty:-a1~
+        +{stick},name:Arcade: Stick b1,hint:USE_LABELS:=1
+
+        """,
+    )
+    expect run_command("build pads patch --skip-invalid") == CommandResult {
+      stdout: """
+        {older},Xbox,a:b0,back:b8,platform:Linux,
+        {stick},Arcade: Stick b1,a:b2,hint:USE_LABELS:=1,platform:Linux,
+
+        """,
+      stderr: [
+        missing_comma("pads:3", "Switch Proa:b0"),
+        missing_comma("patch:1", "xbox360 dpup:h0.1"),
+        missing_comma("patch:2", "Stick lefty:-a1~"),
+      ].join(""),
+    }
+  })
+}
+
+test "a missing comma after a correction's platform is reported as that" with scenarios {
+  with_tool(() => {
+    write_file("pads", linux_pads)
+    write_file("patch", "+{older},platform:Linux a:b1\n")
+    expect run_command("build pads patch -p Linux")
+      == refused("{missing_comma("patch:1", "Linux a:b1")}{stopped_by_one}")
+  })
+}
+
 const sticks = "{pad},Pad,a:b0,leftx:a0,lefty:a1~,platform:Linux,\n"
 
 test "correcting half of a whole stick stops every command" with scenarios {
