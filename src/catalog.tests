@@ -105,15 +105,27 @@ table Piece | text: Str {
   crc       | "crc"
 }
 
+fn awkward_texts() -> List<Text> {
+  Piece.all.flat_map(a => Piece.all.flat_map(b => Piece.all.map(c => "{a.text}{b.text}{c.text}")))
+}
+
 test "whatever name or value is accepted means the same in the written list" {
-  texts =
-    Piece.all.flat_map(a => Piece.all.flat_map(b => Piece.all.map(c => "{a.text}{b.text}{c.text}")))
-  for text in texts {
+  for text in awkward_texts() {
     for line in ["{pad},{text}", "+{pad},name:{text}", "+{pad},hint:{text}"] {
       (first, _) = merge([source(["{pad},Pad,a:b0", line])], "Linux")
       (second, problems) =
         merge([source(first.entries().map(entry => entry.line("Linux")))], "Linux")
       expect problems.is_empty() and second.entries() == first.entries()
     }
+  }
+}
+
+test "whatever --platform is accepted can be read from the written list" {
+  for text in awkward_texts() {
+    platform = platforms.Platform.of(text) else continue
+    line = "{pad},Pad,a:b0,platform:{platform},"
+    (catalog, problems) = merge([source([line])])
+    expect problems.is_empty()
+    expect catalog.entries().map(entry => entry.line(catalog.written_platform())) == [line]
   }
 }

@@ -62,3 +62,29 @@ test "any bindings read back in their order" (bindings: List<Binding>) {
   entry = Entry { ..parse_whole("{id},Pad"), bindings: Set.of(bindings).keys() }
   expect parse_whole(entry.line()) == entry
 }
+
+// Each of these can come just before a binding.
+table Lead | text: Str {
+  name     | "name:Arcade: Stick b1"
+  bound    | "x:b2"
+  unbound  | "guide:"
+  hint     | "hint:USE_LABELS:=1"
+  no_hint  | "hint:"
+  from_sdk | "sdk>=:29"
+  to_sdk   | "sdk<=:33"
+  kind     | "type:b1"
+  face     | "face:abxy"
+  checksum | "crc:81b9"
+  platform | "platform:Linux"
+}
+
+test "a line is refused if any binding has lost the comma before it" (
+  lead: Lead,
+  binding: Binding,
+  later: List<Binding>,
+) {
+  start = each("{id},Pad", "{id},Arcade: Stick b1", "{id},Pad,{lead.text}", "+{id},{lead.text}")
+  end = "{binding},{later.map(other => "{other}").join(",")}"
+  expect Change.parse("{start},{end}") is :put(_) | :amend(_, _)
+  expect Change.parse("{start}{each("", " ", "\t", ";")}{end}") fails Invalid { .. }
+}
