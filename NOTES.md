@@ -17,6 +17,7 @@
 11. A sorted list has just the lines that the unsorted one has, each once.
 12. Building a sorted list again with `--sort` gives the same list, byte for byte.
 13. A correction is never left out as another platform's unless the base names that platform, or it's Windows, Mac OS X, Linux, Android or iOS.
+14. A built list can always be read again, and builds to itself.
 
 ## Other rules
 Matching
@@ -41,6 +42,7 @@ Lists
 - Amending or removing an entry that isn't there is an invalid line. A correction to an identifier never falls back to another revision.
 - An unknown control is an invalid line, and so is text that isn't UTF-8, outside a comment. The pairs `type` and `face` are passed on as they are.
 - A control character (U+0000 to U+001F, or U+007F to U+009F) makes any line invalid, and is refused in `--platform`. A tab in a line counts as a blank.
+- `--platform` can't end in a colon and an input, since the built list couldn't be read again.
 - A built list keeps the tabs and direction marks inside a name. Reports and messages show them as U+FFFD.
 - Lines for other platforms needn't be UTF-8, so only a control character makes one invalid. A `--platform` that no line names is refused, unless no line names any. A line that has an unknown platform doesn't count for that.
 - A base's invalid line still names its platform, unless it has a control character. A comment names none.

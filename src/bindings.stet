@@ -1,4 +1,5 @@
 // A binding, such as `lefty:a1~`, ties a logical control to a physical input.
+import ./sources { Invalid }
 
 pub type Kind = button | trigger | stick
 
@@ -92,6 +93,17 @@ pub fn Input.parse(text: Str) -> Input? {
   number = try axis.strip_prefix("a")
   digits = number.strip_suffix("~") else number
   :axis(try digits.to_u64(), part, number.ends_with("~"))
+}
+
+// A name or a value that ends like this has probably swallowed a binding.
+pub fn ends_like_a_binding(text: Str) -> Bool {
+  text.cut_last(':').1 is some(end) and Input.parse(end) is not none
+}
+
+pub fn refuse_swallowed_binding(text: Str) {
+  if ends_like_a_binding(text) {
+    fail Invalid { reason: "`{text}` ends like a binding, so a comma may be missing" }
+  }
 }
 
 pub Target is Shown {

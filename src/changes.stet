@@ -5,7 +5,7 @@
 //     -ID                        removes its entry
 //
 // The last two may have any selector in place of the identifier.
-import ./bindings { Binding, Input, Target }
+import ./bindings { Binding, Input, Target, refuse_swallowed_binding }
 import ./devices { Device }
 import ./entries { Amendment, Entry }
 import ./selectors { Selector }
@@ -51,6 +51,7 @@ fn parse_pairs(id: Str, fields: [Str]) -> (Selector, Amendment) {
         else fail Invalid { reason: "`{value}` isn't an input such as b0, h0.1, a2, +a2 or a2~" }
       bindings.add(Binding { target, input })
     } else {
+      refuse_swallowed_binding(value)
       if others.has(key) { fail Invalid { reason: "`{key}` is given twice" } }
       others[key] = value
     }
@@ -96,6 +97,7 @@ fn parse_entry(fields: [Str]) -> Entry {
     fail Invalid { reason: "expected a device identifier, a name and bindings" }
   }
 
+  refuse_swallowed_binding(fields[1])
   (selector, pairs) = parse_pairs(fields[0], fields[2..])
   :exact(device) = selector
     else fail Invalid { reason: "a full line needs one identifier, and not {selector}" }

@@ -36,7 +36,8 @@ test "a line that can't be understood is refused with the reason" {
     ("{id},Pad,crc:12345", "`crc:12345` isn't a checksum that fits {id}"),
     ("+{id},Pad,a:b0", "`Pad` isn't a pair such as a:b0"),
     ("+{id},name:", "the name is empty"),
-    ("+{id},name:a:b0", "the name `a:b0` looks like a pair"),
+    ("+{id},name:a:x", "the name `a:x` looks like a pair"),
+    ("+{id},name:a:b0", "`a:b0` ends like a binding, so a comma may be missing"),
     ("-{id},guide:", "a removal takes the whole entry. To unbind a control, write +ID,guide:"),
     ("+vendor:45e,a:b0", "`vendor:45e` isn't a selector like ID, model:ID or vendor:057e"),
     ("model:{id},Pad,a:b0", "a full line needs one identifier, and not model:{id}"),
@@ -51,6 +52,12 @@ test "a line that can't be understood is refused with the reason" {
 test "a removal can't have a name or a pair to pass on, but can have a checksum" {
   expect Change.parse("-{id},{each("name:Pad", "type:x")}") fails Invalid { .. }
   expect Change.parse("-{id},crc:81b9") == Change.parse("-0300b9815e0400008e02000014010000")
+}
+
+test "a name or a value is kept unless it ends in a colon and a whole input" {
+  text = each("b1", "Pad: b1", "Pad:b1 Pro", "Pad:b1:", "Pad:B1", "Pad:b", "Pad:h0", "Pad:b1~")
+  line = "{id},{text},hint:{text},"
+  expect rewritten(line) == line
 }
 
 test "each pair that's passed on is kept" {

@@ -1,5 +1,6 @@
 // A list can cover several platforms, which number a device's inputs differently. Each run is for
 // one of them. A line that names no platform is for all.
+import ./bindings
 import ./sources { Invalid, Problem, Source }
 
 pub type Platform = Text where is_one_name(it), "has to be one name, such as Linux"
@@ -11,6 +12,7 @@ fn is_one_name(text: Str) -> Bool {
     and not text.has(',')
     and not text.has('\t')
     and not sources.has_control_character(text)
+    and not bindings.ends_like_a_binding(text)
 }
 
 // This doesn't decode or parse the rest, since a mistake for another platform doesn't matter.
@@ -99,6 +101,7 @@ pub fn Scope.refuse_unknown(self, names: [Text]) {
   claim succeeds == @knows_all(names)
 
   name = names.first_where(each => not @knows(each)) else return
+  bindings.refuse_swallowed_binding(name)  // That reason says more.
   usual = "Windows, Mac OS X, Linux, Android or iOS"
   fail Invalid { reason: "`{name}` isn't a platform of the base or --platform, or {usual}" }
 }

@@ -30,5 +30,7 @@ test "a line counts once for each platform that it names" {
 
 test "a platform's name has to read back from a line" {
   expect is_one_name("Mac OS X")
-  expect not is_one_name(each("", " Linux", "Linux ", "Li\tnux", "Linux,a:b0", "Linux\n"))
+  expect not is_one_name(
+    each("", " Linux", "Linux ", "Li\tnux", "Linux,a:b0", "Linux a:b0", "Linux\n")
+  )
 }
