@@ -560,6 +560,29 @@ test "conflicts fail a check, and are warnings in a build" with scenarios {
   })
 }
 
+test "a conflict gives its entry's identifier as the built list has it" with scenarios {
+  with_tool(() => {
+    write_file(
+      "pads",
+      """
+        {older.upper_ascii()},Xbox,a:b0,back:b8,platform:Linux,
+        {pad},Xbox,a:b0,back:b8,crc:81b9,platform:Linux,
+        xinput,XInput,a:b0,b:b0,platform:Linux,
+
+        """,
+    )
+    write_file("patch", "+vendor:045e,guide:b8\n")
+    found = """
+      patch:1: Xbox ({older}): back:b8 and guide:b8 compete for one input
+      patch:1: Xbox (0300b9815e0400008e02000014010000): back:b8 and guide:b8 compete for one input
+      pads:3: XInput (xinput): a:b0 and b:b0 compete for one input
+
+      """
+    expect run_command("check pads patch") == CommandResult { exit_code: 1, stdout: found }
+    expect run_command("build pads patch -o out") == CommandResult { stderr: found }
+  })
+}
+
 test "a control character never reaches a built list" with scenarios {
   control = each("\u{1b}", "\u{7f}", "\u{9b}")
   with_tool(() => {
