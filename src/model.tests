@@ -301,9 +301,8 @@ fn expected_conflicts(rows: [Row], layout: [Block]) -> List<Text> {
     for i, a in row.pairs {
       for b in row.pairs[i + 1..] {
         if not share_a_letter(a.1.covers, b.1.covers) { continue }
-        found.push(
-          "{row.name}: {pair_text(a, swaps)} and {pair_text(b, swaps)} compete for one input"
-        )
+        pairs = "{pair_text(a, swaps)} and {pair_text(b, swaps)}"
+        found.push("{row.name} ({id(row.pad)}): {pairs} compete for one input")
       }
     }
   }
@@ -428,6 +427,8 @@ test "matches a plain model" (
     conflicts = expected_conflicts(rows, layout)
     expect checked.stdout.lines().map(without_place).sorted() == conflicts
     expect checked.exit_code == if conflicts.is_empty() { 0 } else { 1 }
+    expect built.stderr.lines().filter(line => line.ends_with("one input"))
+      == checked.stdout.lines()
     places = checked.stderr.lines().map(line => "{line.cut(' ').0}")
     expect places.filter(place => place != "padlist:") == invalid
 
