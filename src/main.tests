@@ -524,7 +524,7 @@ test "a selector's line is the last change of each entry that it covers" with sc
     write_file("patch", "+vendor:045e,guide:b8\n+vendor:5e04,guide:\n")
     expect run_command("check pads patch --skip-invalid") == CommandResult {
       exit_code: 1,
-      stdout: "patch:1: Old: back:b8 and guide:b8 compete for one input\n",
+      stdout: "patch:1: Old ({older}): back:b8 and guide:b8 compete for one input\n",
       stderr: "patch:2: vendor:5e04 has no entry to amend\n",
     }
 
@@ -548,8 +548,8 @@ test "conflicts fail a check, and are warnings in a build" with scenarios {
 
     write_file("patch", "# Add a stick\n+{stick},lefty:a1~\n")
     found = """
-      patch:2: Stick: dpup:-a1 and lefty:a1~ compete for one input
-      patch:2: Stick: dpdown:+a1 and lefty:a1~ compete for one input
+      patch:2: Stick ({stick}): dpup:-a1 and lefty:a1~ compete for one input
+      patch:2: Stick ({stick}): dpdown:+a1 and lefty:a1~ compete for one input
 
       """
     expect run_command("check community patch") == CommandResult { exit_code: 1, stdout: found }
@@ -601,7 +601,7 @@ test "a name can't control the terminal through a report" with scenarios {
   with_tool(() => {
     write_file("sly", "{pad},Pad\u{202e}2J,a:b0,b:b0\n")
     expect run_command("check sly").stdout
-      == "sly:1: Pad\u{fffd}2J: a:b0 and b:b0 compete for one input\n"
+      == "sly:1: Pad\u{fffd}2J ({pad}): a:b0 and b:b0 compete for one input\n"
 
     write_file("sly", "{pad},Pad,\u{202e}q:b0\n")
     expect run_command("check sly --skip-invalid").stderr == "sly:1: `\u{fffd}q` isn't a control\n"
@@ -1050,12 +1050,12 @@ test "--sort leaves the warnings in their order" with scenarios {
   with_tool(() => {
     write_file("pads", [xbox, retro, generic].join(""))
     sorted = [generic, retro, xbox].join("")
-    warning = "pads:2: Retro Pad: back:b8 and guide:b8 compete for one input\n"
+    warning = "pads:2: Retro Pad (03000000790000001100000010010000): back:b8 and guide:b8 compete for one input\n"
     expect run_command("build pads --sort") == CommandResult { stdout: sorted, stderr: warning }
 
     write_file("patch", "+{pad},x:b0\n")
     expect run_command("build pads patch --sort").stderr
-      == "patch:1: Xbox: a:b0 and x:b0 compete for one input\n{warning}"
+      == "patch:1: Xbox ({pad}): a:b0 and x:b0 compete for one input\n{warning}"
   })
 }
 

@@ -14,7 +14,7 @@ pub fn displacement_lines(catalog: Catalog) -> List<Text> {
 
 // The line starts with the last place that changed the entry.
 fn conflict_line(catalog: Catalog, entry: Entry, conflict: Conflict) -> Text {
-  "{catalog.last_change(entry.device)}: {entry.name}: {conflict}"
+  "{catalog.last_change(entry.device)}: {entry.name} ({entry.device}): {conflict}"
 }
 
 pub fn conflict_lines(catalog: Catalog) -> List<Text> {
