@@ -1069,6 +1069,44 @@ test "--sort doesn't let a cut download through" with scenarios {
   })
 }
 
+test "one oddly spelled line doesn't respell the list, wherever it is" with scenarios {
+  odd = switch_pro.replace("Linux", "LINUX")
+  with_tool(() => {
+    write_file("pads", each(odd + xbox + generic, xbox + generic + odd))
+    expect run_command("build pads -p Linux --sort")
+      == CommandResult { stdout: generic + xbox + switch_pro }
+  })
+}
+
+test "of equally common spellings, the first in byte order is used" with scenarios {
+  quiet = generic.replace("Linux", "linux")
+  with_tool(() => {
+    write_file("pads", each(quiet + xbox, xbox + quiet))
+    expect run_command("build pads --sort {each("", "-p Linux", "-p linux")}")
+      == CommandResult { stdout: generic + xbox }
+  })
+}
+
+test "a correction counts once for its spelling, and an invalid line not at all" with scenarios {
+  with_tool(() => {
+    write_file(
+      "pads",
+      """
+        {older},Old,a:b0,platform:linux,
+        {pad},New,a:b0,platform:Linux,
+        {stick},Generic,a:q2,platform:linux,
+        030000007e0500000920000011810000,Switch Pro,a:b1,platform:Linux,
+
+        """,
+    )
+    write_file("patch", "+vendor:045e,b:b1,platform:linux\n")
+    expect run_command("show vendor:045e pads patch -p LINUX --skip-invalid") == CommandResult {
+      stdout: line_for(older, "Old") + line_for(pad, "New"),
+      stderr: "pads:3: `q2` isn't an input such as b0, h0.1, a2, +a2 or a2~\n",
+    }
+  })
+}
+
 test "only a build takes --sort" with scenarios {
   command = each("check", "show vendor:045e", "explain {pad}", "translate {pad}")
   with_tool(() => {
