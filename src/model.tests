@@ -650,14 +650,16 @@ table Label | pair: Str {
   unnamed   | ""
   usual     | "platform:Linux,"
   shouted   | "platform:LINUX,"
+  quiet     | "platform:linux,"
 }
 
-type Attempt = put | amend | remove | garbled | latin1
+type Attempt = put | amend | amend_all | remove | garbled | latin1
 
 fn attempt_line(attempt: Attempt, pad: Pad, label: Label) -> List<u8> {
   match attempt {
     :put => concat(["{id(pad)},Pad,a:b0,{label.pair}\n"])
     :amend => concat(["+{id(pad)},b:b0,{label.pair}\n"])
+    :amend_all => concat(["+vendor:{pad.vendor},b:b0,{label.pair}\n"])
     :remove => concat(["-{id(pad)},{label.pair}\n"])
     :garbled => concat(["{id(pad)},Pad,oops,{label.pair}\n"])
     :latin1 => concat(["{id(pad)},Man", [0xe9], "tte,{label.pair}\n"])
@@ -693,5 +695,62 @@ test "skipping the invalid lines builds the same list as deleting them" (
     deleting = run_command("build valid{options}")
     expect (skipping.exit_code, deleting.exit_code) == (exit_code, exit_code)
     expect skipping.stdout == deleting.stdout
+  })
+}
+
+// The labels of the valid lines.
+fn valid_labels(attempts: [(Attempt, Pad, Label)]) -> List<Label> {
+  var listed = Set<Pad>(), labels = List<Label>()
+  for (attempt, pad, label) in attempts {
+    is_valid = match attempt {
+      :put => true
+      :amend | :remove => listed.has(pad)
+      :amend_all => listed.any(other => other.vendor == pad.vendor)
+      :garbled | :latin1 => false
+    }
+
+    if is_valid { labels.push(label) }
+    if attempt == :put { listed.add(pad) }
+    if attempt == :remove { listed.swap_remove(pad) }
+  }
+
+  labels
+}
+
+test "the platform is spelled as most valid lines have it, wherever they are" (
+  community: List<(Attempt, Pad, Label)>,
+  fixes: List<(Attempt, Pad, Label)>,
+  is_asked_for: Bool,
+) with scenarios {
+  labels = valid_labels(community + fixes)
+  in_byte_order: List<Label> = [:shouted, :usual, :quiet]
+  var pair = if is_asked_for { "platform:LiNuX," } else { "" }, most = 0
+  for label in in_byte_order {
+    count = labels.count(other => other == label)
+    if count > most {
+      pair = label.pair
+      most = count
+    }
+  }
+
+  scenarios.run(main.main, autostart: false, () => {
+    write_file("community", concat([
+      "xinput,Own\n",
+      community.flat_map(((attempt, pad, label)) => attempt_line(attempt, pad, label)),
+    ]))
+    write_file(
+      "fixes",
+      fixes.flat_map(((attempt, pad, label)) => attempt_line(attempt, pad, label)),
+    )
+    inputs = "community fixes --skip-invalid {if is_asked_for { "-p LiNuX" } else { "" }}"
+    for command in ["build", "build --sort", "show xinput", "explain xinput"] {
+      lines = run_command("{command} {inputs}").stdout.lines().map(line => "{line.trim()}")
+      expect lines.has("xinput,Own,{pair}")
+      if command.starts_with("build") {
+        expect lines.all(line => line.ends_with(pair))
+        write_file("built", lines.map(line => "{line}\n").join(""))
+        expect run_command("{command} built").stdout == read_file("built")
+      }
+    }
   })
 }
