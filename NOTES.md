@@ -2,22 +2,24 @@
 
 ## Open questions about the spec
 - Does a correction's mistyped platform count when the lists "name several platforms"? It's taken to, as any invalid line's does. So without `-p`, a base for Linux and a correction for `Linx` stop the run even with `--skip-invalid`. The line is reported too.
+- A correction counts once toward the platform's spelling, but written out for each entry it would count once for each. So the two can give lists that spell the platform differently, and rule 10 now allows that. Is that as intended?
 
 ## Rules that must always hold
 1. An exact device match always beats a match that ignores the revision, and no device gets another model's entry.
 2. Opposite halves of one axis never count as a conflict, and no two bindings that do compete go unreported.
 3. Applying the same button swap twice restores the original bindings exactly, and a swap never loses a binding.
-4. The maker's correction wins over the community's line, as any later line does over an earlier one, and changes nothing that it doesn't name, including the other half of a stick. The run's platform is outside this rule: without `-p`, a correction's `platform:` labels every written entry.
+4. The maker's correction wins over the community's line, as any later line does over an earlier one, and changes nothing that it doesn't name, including the other half of a stick. The run's platform is outside this rule: without `-p`, a correction's `platform:` labels every written entry, and with or without it, that pair counts toward the spelling.
 5. The written list means what its sources meant, sorted or not: read again, it gives every device the same entry as its sources and layout do. It never has a selector. A device has one entry, whatever its conditions.
 6. A line that can't be understood is never dropped silently, and a failed build leaves the last list as it was. The one exception is a save whose last sync fails: the whole new list stays, and the build exits with 3 and says that it's in place.
 7. A translated reading stays in its control's range, and a centered stick stays centered. That covers a whole stick on a whole axis, inverted or not (`leftx:a0~`), half of a stick on either half of an axis that isn't inverted (`+leftx:-a0`), a stick or a half on a button or a hat, and any mix of those. Every other binding of an axis moves the stick when it reads 0.
 8. A build that succeeds never writes an empty list, and a refused one prints no list and leaves the last as it was.
 9. A correction or a swap never changes an entry that it isn't aimed at.
-10. A correction with a selector gives the same list as writing it out for every covered entry, or else changes none of them.
+10. A correction with a selector gives the same list as writing it out for every covered entry, apart from the platform's spelling, or else changes none of them.
 11. A sorted list has just the lines that the unsorted one has, each once.
 12. Building a sorted list again with `--sort` gives the same list, byte for byte.
 13. A correction is never left out as another platform's unless the base names that platform, or it's Windows, Mac OS X, Linux, Android or iOS.
 14. A built list can always be read again, and builds to itself.
+15. If the same lines are valid, their order never changes how the platform is spelled.
 
 ## Other rules
 Matching
@@ -48,7 +50,7 @@ Lists
 - A base's invalid line still names its platform, unless it has a control character. A comment names none.
 - A later line that names two platforms is invalid if either is unknown.
 - If the choice of platform stops the run, the only invalid lines reported are those with an unknown platform.
-- Each written entry has the run's platform, if there is one. That's the one that a valid line first names, as it's spelled there, or else `--platform`.
+- A valid line counts toward the platform's spelling even if its entry is later replaced or removed. Messages that count platforms spell each as it's first found.
 - `--out` can't be one of the inputs.
 
 Conditions

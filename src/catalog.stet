@@ -24,8 +24,8 @@ pub data Displacement { device: Device, place: Place, earlier: Place }
 pub type Catalog {
   // Lines for any other platform are left out.
   pub readonly scope: Scope,
-  // The platform as it's spelled by the first line that names one and is applied.
-  named_platform: Text? = none,
+  // How many of the lines that were applied spell the platform in each way.
+  spellings: Map<Text, Int> = Map(),
   // It's applied to entries on their way out, so that corrections are in the lists' own terms.
   pub readonly layout: List<Section>,
   // Whether the first list, by itself, left any device with an entry.
@@ -40,7 +40,9 @@ pub type Catalog {
   }
 
 // The platform that each written entry has.
-pub fn Catalog.written_platform(self) -> Text? { @named_platform else @scope.wanted }
+pub fn Catalog.written_platform(self) -> Text? {
+  platforms.commonest(@spellings) else @scope.wanted
+}
 
 // The device's own entry, before the layout.
 pub fn Catalog.entry(self, device: Device) -> Entry? { try @slots.get(device)?.entry }
@@ -323,7 +325,7 @@ fn Catalog.add_line(edit self, line: [u8], place: Place) {
   @scope.refuse_unknown(names)
   if not @scope.includes(names) { return }
   @apply(Change.parse(sources.decode(bytes)), place)
-  if @named_platform is none { @named_platform = names.first() }
+  if names.first() is some(spelling) { @spellings.increment(spelling) }
 }
 
 // A line that has a problem changes nothing.

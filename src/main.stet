@@ -205,7 +205,8 @@ fn built_lines(catalog: Catalog, sort: Bool) -> List<Text> {
   }
 
   entries = if sort { ordering.sorted(catalog.entries()) } else { catalog.entries() }
-  entries.map(entry => entry.line(catalog.written_platform()))
+  platform = catalog.written_platform()
+  entries.map(entry => entry.line(platform))
 }
 
 fn build(options: Options, lists: Lists, out: Path?, sort: Bool) -> u8 {
@@ -264,7 +265,8 @@ fn show(catalog: Catalog, selector: Selector) -> u8 {
   }
 
   covered = catalog.entries().filter(entry => selector.covers(entry.device))
-  print_report(covered.map(entry => entry.line(catalog.written_platform())))
+  platform = catalog.written_platform()
+  print_report(covered.map(entry => entry.line(platform)))
   if covered.is_empty() { 1 } else { 0 }
 }
 

@@ -126,6 +126,18 @@ pub fn Scope.problems(self, lists: [Source]) -> List<Problem> {
   problems
 }
 
+// The spelling that has the most lines. Of equally common ones, it's the first in byte order.
+pub fn commonest(spellings: Map<Text, Int>) -> Text? {
+  claim (result is none) == spellings.is_empty()
+  claim if result is some(chosen) {
+    spellings.get(chosen) is some(most) and every spelling, lines in spellings {
+      lines < most or (lines == most and chosen <= spelling)
+    }
+  }
+
+  spellings.entry_list().min_by(each => (-each.value, each.key[..]))?.key
+}
+
 // A platform as it's first spelled, and how many lines name it.
 pub data Tally { name: Text, lines: Int }
 

@@ -61,6 +61,21 @@ awk 'BEGIN {
 { echo 49999; seq 0 49998; } > expected
 "$PROGRAM" build revisions --sort | cut -d, -f2 | cmp - expected
 
+# Each line can spell the platform in its own way. The first in byte order has the most capitals.
+awk '{
+  name = ""
+  for (bit = 15; bit >= 0; bit--) name = name (int((50000 - NR) / 2 ^ bit) % 2 ? "x" : "X")
+  sub("Linux", name)
+  print
+}' community > spellings
+sed 's/Linux/XXXXXXXXXXXXXXXX/' community > expected
+"$PROGRAM" build spellings | cmp - expected
+
+# Each correction can have its own mistyped platform.
+awk -F, '{ print "+" $1 ",a:b5,platform:Linux" NR }' community > mistyped
+"$PROGRAM" build community mistyped -p Linux --skip-invalid 2> warnings | cmp - community
+test "$(grep -c "isn't a platform" warnings)" -eq 50000
+
 last=03000000c34f00000100000099090000
 "$PROGRAM" explain $last community fixes > explained
 grep -q 'receives Pad 49999: a match that ignores the revision' explained
