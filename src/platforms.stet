@@ -18,7 +18,11 @@ fn is_one_name(text: Str) -> Bool {
 // This doesn't decode or parse the rest, since a mistake for another platform doesn't matter.
 pub fn named_in(line: [u8]) -> List<Text> {
   var names = List<Text>()
-  for field in line.split(',') {
+
+  // The pair is usually a line's last, and the fields before it needn't be taken apart.
+  at = line.find_bytes("platform") else return names
+  start = line[..at].find_last(',') else 0
+  for field in line[start..].split(',') {
     (key, some(value)) = field.cut(':') else continue
     if key.trim() != "platform" { continue }
     name = value.trim().utf8() else continue
