@@ -65,8 +65,7 @@ awk 'BEGIN {
 awk '{
   name = ""
   for (bit = 15; bit >= 0; bit--) name = name (int((50000 - NR) / 2 ^ bit) % 2 ? "x" : "X")
-  sub("Linux", name)
-  print
+  print substr($0, 1, index($0, "Linux") - 1) name ","
 }' community > spellings
 sed 's/Linux/XXXXXXXXXXXXXXXX/' community > expected
 "$PROGRAM" build spellings | cmp - expected
