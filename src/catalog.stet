@@ -377,6 +377,7 @@ pub fn merge(
         )
       }
 
+      // The earlier lists' invalid lines stay reported, and so do this list's.
       invariant every m in 0..n {
         every i in 0..lists[m].lines.size {
           if is_invalid(lists[..m], lists[m].lines, i, scope) { is_reported(lists[m], i, problems) }
