@@ -1,46 +1,35 @@
 # Notes
 
-## Open questions about the spec
-- Does a correction's mistyped platform count when the lists "name several platforms"? It's taken to, as any invalid line's does. So without `-p`, a base for Linux and a correction for `Linx` stop the run even with `--skip-invalid`. The line is reported too.
-- A correction counts once toward the platform's spelling, but written out for each entry it would count once for each. So the two can give lists that spell the platform differently, and rule 10 now allows that. Is that as intended?
-
 ## Rules that must always hold
 1. An exact device match always beats a match that ignores the revision, and no device gets another model's entry.
 2. Opposite halves of one axis never count as a conflict, and no two bindings that do compete go unreported.
 3. Applying the same button swap twice restores the original bindings exactly, and a swap never loses a binding.
-4. The maker's correction wins over the community's line, as any later line does over an earlier one, and changes nothing that it doesn't name, including the other half of a stick. The run's platform is outside this rule: without `-p`, a correction's `platform:` labels every written entry, and with or without it, that pair counts toward the spelling.
-5. The written list means what its sources meant, sorted or not: read again, it gives every device the same entry as its sources and layout do. It never has a selector. A device has one entry, whatever its conditions.
-6. A line that can't be understood is never dropped silently, and a failed build leaves the last list as it was. The one exception is a save whose last sync fails: the whole new list stays, and the build exits with 3 and says that it's in place.
+4. The maker's correction wins over the community's line, as any later line does over an earlier one. A correction or a swap never changes an entry that it isn't aimed at, and a correction changes nothing that it doesn't name, including the other half of a stick. The run's platform is outside this rule: without `-p`, a correction's `platform:` labels every written entry, and with or without it, that pair counts toward the spelling.
+5. A built list, sorted or not, can always be read again. Read with no layout, it gives every device the same entry as its sources and layout did, and it builds to itself byte for byte, with `--sort` too if it was sorted. It never has a selector, and it has one entry for a device, whatever the conditions.
+6. A line that can't be understood is never dropped silently. Nor is a correction ever left out as another platform's, unless the base names that platform, or it's Windows, Mac OS X, Linux, Android or iOS.
 7. A translated reading stays in its control's range, and a centered stick stays centered. That covers a whole stick on a whole axis, inverted or not (`leftx:a0~`), half of a stick on either half of an axis that isn't inverted (`+leftx:-a0`), a stick or a half on a button or a hat, and any mix of those. Every other binding of an axis moves the stick when it reads 0.
-8. A build that succeeds never writes an empty list, and a refused one prints no list and leaves the last as it was.
-9. A correction or a swap never changes an entry that it isn't aimed at.
-10. A correction with a selector gives the same list as writing it out for every covered entry, apart from the platform's spelling, or else changes none of them.
-11. A sorted list has just the lines that the unsorted one has, each once.
-12. Building a sorted list again with `--sort` gives the same list, byte for byte.
-13. A correction is never left out as another platform's unless the base names that platform, or it's Windows, Mac OS X, Linux, Android or iOS.
-14. A built list can always be read again, and builds to itself.
-15. If the same lines are valid, their order never changes how the platform is spelled.
+8. A build never writes an empty list. A refused build prints no list, and a refused or failed one leaves the last list as it was. The one exception is a save whose last sync fails: the whole new list stays, and the build exits with 3 and says that it's in place.
+9. A correction with a selector gives the same list as writing it out for every covered entry, apart from the platform's spelling, or else changes none of them.
+10. A sorted list has just the lines that the unsorted one has, each once.
+11. If the same lines are valid, their order never changes how the platform is spelled.
 
 ## Other rules
 Matching
-- The revision is an identifier's bytes 12 and 13, if it has the usual form of bus, vendor and product. An identifier that's made from a name has none, and nor do the older forms and `xinput`.
+- The revision is an identifier's bytes 12 and 13, if it has the usual form of bus, vendor and product. An identifier that's made from a name has no revision and no vendor, and nor do the older forms and `xinput`.
 - Bytes 2 and 3 are a checksum of the device's name. An entry that has one is only for devices with the same, and an entry that has none is for any. The right revision counts for more than the right checksum.
-- If only other revisions are listed, a device gets the first of those that suit it best, so that building a list doesn't change the answer. For rule 5, `--sort` keeps that entry ahead of the other revisions of its model and checksum, even if they're lower.
+- If only other revisions are listed, a device gets the first of those that suit it best, so that building a list doesn't change the answer.
 - A `crc:` pair is the same checksum, and is written as part of the identifier.
 
 Selectors
 - `model:` and `vendor:` are in lower case, with no blank after the colon. `xinput` is an identifier, and its own model.
-- An identifier that's made from a name has no vendor, and nor do the older forms and `xinput`.
 - A selector only sees the entries for the run's platform.
 - A `crc:` pair makes a `model:` or `vendor:` line invalid whatever its value, even if it's empty.
 - If several entries would refuse a line, the message names the first in the unsorted list's order.
 - `show` prints a report, so a tab or a direction mark in a name is shown as U+FFFD.
 
 Lists
-- Lists are read and written in the format of SDL's gamecontrollerdb.txt.
 - A written list has no comments, blanks, empty pairs or repeated bindings. Without `--sort`, entries are in the order in which their devices were first listed. Either way, bindings are in the order given, with an amendment's last.
 - A control may have several bindings. An amendment that names it replaces them all.
-- An amendment to half of a stick's axis keeps a binding of the other half. One that names both halves replaces a binding of the whole axis.
 - Amending or removing an entry that isn't there is an invalid line. A correction to an identifier never falls back to another revision.
 - An unknown control is an invalid line, and so is text that isn't UTF-8, outside a comment. The pairs `type` and `face` are passed on as they are.
 - A control character (U+0000 to U+001F, or U+007F to U+009F) makes any line invalid, and is refused in `--platform`. A tab in a line counts as a blank.
@@ -63,12 +52,10 @@ The base
 - What's wrong with it is reported first, even if invalid lines or the choice of platform stop the build too.
 
 Layouts and conflicts
-- An entry's swaps are applied after the corrections, in sequence.
 - Each selector of a `for` has to cover an entry by itself, even if no swap follows. It's no error if `except` takes away all that the others cover, or none of it. `all` isn't a selector, so it needs no entry and can't follow `except`.
 - Each selector that covers nothing is reported as it's spelled, after the lists' invalid lines, even if those or the base stop the run too. A malformed layout stops it before the lists are read.
 - A stick's axis can be swapped only with another, and a button or a trigger with any other button or trigger. An invalid layout always stops the run.
 - Two bindings compete if they use one button, a common direction of one hat, or overlapping parts of one axis, even for the same control. Inverting makes no difference.
-- A conflict is only a warning in `build`, since community entries sometimes share an input on purpose. `check` fails on one.
 - A conflict is shown at the last line that changed its entry, and names the controls as they are after the layout. A correction names them as they are before it.
 
 Translating
