@@ -1,9 +1,7 @@
+import ./helpers { source }
+
 const pad = "030000005e0400008e02000014010000"
 const revised = "030000005e0400008e02000015010000"
-
-fn source(lines: [Text]) -> Source {
-  Source { name: "list", lines: lines.map(line => copy line.bytes) }
-}
 
 // Returns the merged list, and then its problems.
 fn merged(lines: [Text]) -> List<Text> {

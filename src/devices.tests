@@ -1,4 +1,4 @@
-fn device(id: Str) -> Device { Device.parse(id) else panic("not an identifier") }
+import ./helpers { device }
 
 test "an identifier has a model, a checksum and a revision" {
   expect device("0300B9815E0400008E02000014010000") == Device {

@@ -1,30 +1,27 @@
 import ./changes { Change }
+import ./helpers { source }
 
-fn source(text: Str) -> Source {
-  Source { name: "layout", lines: text.lines().map(line => copy line.bytes) }
-}
-
-fn composed(pairs: Str, layout: Str) -> Text {
+fn composed(pairs: Str, layout: [Text]) -> Text {
   :put(entry) = Change.parse("xinput,Pad,{pairs}") else panic("not a whole entry")
-  (sections, problems) = parse(source(layout))
+  (sections, problems) = parse(source(layout, "layout"))
   expect problems.is_empty()
   compose(entry.bindings, swaps_for(sections, entry.device)).map(binding => "{binding}").join(",")
 }
 
 test "a swap exchanges two controls, even if one is unbound" {
-  expect composed("a:b0,b:b1,x:b2", "swap a b") == "b:b0,a:b1,x:b2"
-  expect composed("a:b0,a:h0.1", "swap a lefttrigger") == "lefttrigger:b0,lefttrigger:h0.1"
-  expect composed("+leftx:b0,-leftx:b1,rightx:a2~", "swap leftx rightx")
+  expect composed("a:b0,b:b1,x:b2", ["swap a b"]) == "b:b0,a:b1,x:b2"
+  expect composed("a:b0,a:h0.1", ["swap a lefttrigger"]) == "lefttrigger:b0,lefttrigger:h0.1"
+  expect composed("+leftx:b0,-leftx:b1,rightx:a2~", ["swap leftx rightx"])
     == "+rightx:b0,-rightx:b1,leftx:a2~"
 }
 
 test "swaps are applied in order" {
-  expect composed("a:b0,b:b1,x:b2", "swap a b\n# then\n swap\tb  x") == "x:b0,a:b1,b:b2"
+  expect composed("a:b0,b:b1,x:b2", ["swap a b", "# then", " swap\tb  x"]) == "x:b0,a:b1,b:b2"
 }
 
 test "a swap that makes no sense is a problem" {
   line = each("swap a a", "swap a leftx", "swap a q", "swap a", "swap a b x", "a b")
-  expect parse(source(line)).1.size == 1
+  expect parse(source([line], "layout")).1.size == 1
 }
 
 test "a `for` governs the swaps up to the next, once for each entry" {
@@ -36,7 +33,7 @@ test "a `for` governs the swaps up to the next, once for each entry" {
     ("all except vendor:045e xinput", "a:b0,x:b1"),
     ("xinput except xinput", "a:b0,x:b1"),
   )
-  expect composed("a:b0,b:b1", "for {aim}\nswap a b\nfor all\nswap b x") == expected
+  expect composed("a:b0,b:b1", ["for {aim}", "swap a b", "for all", "swap b x"]) == expected
 }
 
 test "a malformed `for` is a problem" {
@@ -52,7 +49,7 @@ test "a malformed `for` is a problem" {
     ("for ALL", "`ALL` isn't a selector like ID, model:ID or vendor:057e"),
     ("for all except vendor:57e", "`vendor:57e` isn't a selector like ID, model:ID or vendor:057e"),
   )
-  expect parse(source(line)).1.map(problem => "{problem}") == ["layout:1: {reason}"]
+  expect parse(source([line], "layout")).1.map(problem => "{problem}") == ["layout:1: {reason}"]
 }
 
 test "a layout is undone by its swaps in reverse" (bindings: List<Binding>, layout: List<Swap>) {

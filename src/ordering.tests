@@ -1,6 +1,5 @@
+import ./helpers { device }
 import ./matching
-
-fn device(id: Str) -> Device { Device.parse(id) else panic("not an identifier") }
 
 fn entries_for(ids: [Text]) -> List<Entry> {
   ids.map(id => Entry { device: device(id), name: "Pad", bindings: [] })
