@@ -3,21 +3,22 @@ import server/scenarios {
   CommandResult, check_all_or_nothing, check_concurrent, read_file, run_command, start_command,
   write_file,
 }
-
-const pad = "030000005e0400008e02000014010000"
-const older = "030000005e0400008e02000010010000"
-const stick = "03000000790000000600000010010000"
+import ./end_to_end/pads {
+  checked_xbox, generic, handheld, latest_xbox, lookalike, moga, newer_xbox, older_wireless_xbox,
+  older_xbox, ps4, retro, sn30, switch_pro, twin, unlisted_xbox, wireless_pro, wireless_xbox, xbox,
+  xbox_in_older_form, xbox_one, xbox_series,
+}
 
 const community = """
   # Community list
 
-  {pad},Pad,a:b0,b:b1,leftx:a0,
-  {stick},Stick,a:b2,dpup:-a1,dpdown:+a1,
+  {xbox},Pad,a:b0,b:b1,leftx:a0,
+  {generic},Stick,a:b2,dpup:-a1,dpdown:+a1,
 
   """
 
-const fixes = "{pad},Fixed Pad,a:b3,b:b1,\n"
-const merged = "{fixes}{stick},Stick,a:b2,dpup:-a1,dpdown:+a1,\n"
+const fixes = "{xbox},Fixed Pad,a:b3,b:b1,\n"
+const merged = "{fixes}{generic},Stick,a:b2,dpup:-a1,dpdown:+a1,\n"
 
 fn with_tool(scene: fn()) {
   files: List<(Str, [u8])> = [("community", community), ("fixes", fixes), ("out", "last list\n")]
@@ -36,14 +37,14 @@ test "a later line replaces an earlier one, in its place" with scenarios {
 
 test "a byte-order mark, CR LF and a comment in Latin-1 are accepted" with scenarios {
   with_tool(() => {
-    write_file("dos", concat([[0xef, 0xbb, 0xbf], "{pad},Pad,a:b0\r\n# Jos", [0xe9], "\r\n"]))
-    expect run_command("build dos") == CommandResult { stdout: "{pad},Pad,a:b0,\n" }
+    write_file("dos", concat([[0xef, 0xbb, 0xbf], "{xbox},Pad,a:b0\r\n# Jos", [0xe9], "\r\n"]))
+    expect run_command("build dos") == CommandResult { stdout: "{xbox},Pad,a:b0,\n" }
   })
 }
 
 test "invalid lines are all reported, and stop the build unless they're skipped" with scenarios {
   with_tool(() => {
-    write_file("bad", concat(["{pad},Pad,q:b0\n{pad},Jos", [0xe9], "\n# Old Mac\r{pad},Pad\n"]))
+    write_file("bad", concat(["{xbox},Pad,q:b0\n{xbox},Jos", [0xe9], "\n# Old Mac\r{xbox},Pad\n"]))
     problems = """
       bad:1: `q` isn't a control
       bad:2: the line isn't UTF-8
@@ -73,7 +74,7 @@ test "an empty download or an error page doesn't replace the last list" with sce
   (download, problems) = each(
     ("", ""),
     ("# Community list\n", ""),
-    ("{pad},Pad,a:b0\n-{pad}\n", ""),
+    ("{xbox},Pad,a:b0\n-{xbox}\n", ""),
     (
       "<html>503 Service Unavailable</html>\n",
       "download:1: expected a device identifier, a name and bindings\n",
@@ -87,8 +88,8 @@ test "an empty download or an error page doesn't replace the last list" with sce
 
 test "a download that's cut in an Android line doesn't replace the Linux entry" with scenarios {
   with_tool(() => {
-    linux = "{pad},Pad,a:b0,leftx:a0,lefty:a1~,platform:Linux,\n"
-    write_file("download", "{linux}{pad},Android Pad,a:b1,leftx:a0")
+    linux = "{xbox},Pad,a:b0,leftx:a0,lefty:a1~,platform:Linux,\n"
+    write_file("download", "{linux}{xbox},Android Pad,a:b1,leftx:a0")
     expect_refusal("download fixes -p Linux", "{cut_short}{unusable}")
   })
 }
@@ -103,8 +104,8 @@ test "a base that has no entries and no line break is refused for the line break
 
 test "the base itself needs an entry for the run's platform" with scenarios {
   with_tool(() => {
-    write_file("download", "{pad},Pad,a:b0,platform:Windows,\n")
-    write_file("own", "{stick},Handheld,a:b1,platform:Linux,\n")
+    write_file("download", "{xbox},Pad,a:b0,platform:Windows,\n")
+    write_file("own", "{generic},Handheld,a:b1,platform:Linux,\n")
     expect_refusal(
       "download own -p Linux",
       """
@@ -118,14 +119,14 @@ test "the base itself needs an entry for the run's platform" with scenarios {
 
 test "an unusable base is reported even if something else stops the build" with scenarios {
   with_tool(() => {
-    write_file("download", "{pad},Pad,a:b0\n{stick},Stick,lef")
+    write_file("download", "{xbox},Pad,a:b0\n{generic},Stick,lef")
     expect run_command("build download") == refused("""
       {cut_short}download:2: `lef` isn't a pair such as a:b0
       padlist: stopped by 1 invalid line (see --skip-invalid)
 
       """)
 
-    write_file("download", "{pad},Pad,a:b0,platform:Windows,\n")
+    write_file("download", "{xbox},Pad,a:b0,platform:Windows,\n")
     expect run_command("build download -p Linux") == refused("""
       download: the base has no entries for Linux
       padlist: --platform has to choose one of: Windows (1 line)
@@ -136,7 +137,7 @@ test "an unusable base is reported even if something else stops the build" with 
 
 test "corrections that remove every entry don't replace the last list" with scenarios {
   with_tool(() => {
-    write_file("patch", "-{pad}\n-{stick}\n")
+    write_file("patch", "-{xbox}\n-{generic}\n")
     expect_refusal("community patch", "padlist: the list to be written has no entries\n")
   })
 }
@@ -152,13 +153,13 @@ test "a later list may be empty or lack its last line break" with scenarios {
 test "only a build refuses a base" with scenarios {
   with_tool(() => {
     write_file("empty", "")
-    nothing = CommandResult { exit_code: 1, stdout: "{pad} receives no entry\n" }
+    nothing = CommandResult { exit_code: 1, stdout: "{xbox} receives no entry\n" }
     expect run_command("check empty") == CommandResult {}
-    expect run_command("explain {pad} empty empty") == nothing
-    expect run_command("translate {pad} empty") == nothing
+    expect run_command("explain {xbox} empty empty") == nothing
+    expect run_command("translate {xbox} empty") == nothing
 
     write_file("cut", fixes.trim())
-    for command in ["check", "explain {pad}", "translate {pad}"] {
+    for command in ["check", "explain {xbox}", "translate {xbox}"] {
       ended = run_command("{command} cut")
       expect (ended.exit_code, ended.stderr) == (0, "")
     }
@@ -170,15 +171,15 @@ test "a list is built for one platform" with scenarios {
     write_file(
       "all",
       """
-        {pad},Pad,a:b0,platform:Linux,
-        {pad},Pad,a:b7,oops,platform:Mac OS X,
-        {stick},Stick,platform:linux,a:b2,
+        {xbox},Pad,a:b0,platform:Linux,
+        {xbox},Pad,a:b7,oops,platform:Mac OS X,
+        {generic},Stick,platform:linux,a:b2,
 
         """,
     )
-    write_file("patch", "+{pad},b:b1\n-{stick},platform:Mac OS X\n")
+    write_file("patch", "+{xbox},b:b1\n-{generic},platform:Mac OS X\n")
     expect run_command("build all patch -p LINUX") == CommandResult {
-      stdout: "{pad},Pad,a:b0,b:b1,platform:Linux,\n{stick},Stick,a:b2,platform:Linux,\n",
+      stdout: "{xbox},Pad,a:b0,b:b1,platform:Linux,\n{generic},Stick,a:b2,platform:Linux,\n",
       stderr: "padlist: left out Mac OS X (2 lines)\n",
     }
 
@@ -192,10 +193,10 @@ test "a list is built for one platform" with scenarios {
 
 test "a name in Latin-1 only matters on its own platform" with scenarios {
   with_tool(() => {
-    windows = concat(["{stick},Man", [0xe9], "tte,a:b2,platform:Windows,\n"])
-    write_file("all", concat(["{pad},Pad,a:b0,platform:Linux,\n", windows]))
+    windows = concat(["{generic},Man", [0xe9], "tte,a:b2,platform:Windows,\n"])
+    write_file("all", concat(["{xbox},Pad,a:b0,platform:Linux,\n", windows]))
     expect run_command("build all -p Linux") == CommandResult {
-      stdout: "{pad},Pad,a:b0,platform:Linux,\n",
+      stdout: "{xbox},Pad,a:b0,platform:Linux,\n",
       stderr: "padlist: left out Windows (1 line)\n",
     }
 
@@ -211,8 +212,8 @@ test "a name in Latin-1 only matters on its own platform" with scenarios {
 
 test "a line that names no platform is given the list's" with scenarios {
   with_tool(() => {
-    write_file("linux", "{pad},Pad,a:b0,platform:Linux,\n")
-    expected = CommandResult { stdout: "{pad},Fixed Pad,a:b3,b:b1,platform:Linux,\n" }
+    write_file("linux", "{xbox},Pad,a:b0,platform:Linux,\n")
+    expected = CommandResult { stdout: "{xbox},Fixed Pad,a:b3,b:b1,platform:Linux,\n" }
     expect run_command("build linux fixes") == expected
     expect run_command("build fixes -p Linux") == expected
   })
@@ -220,15 +221,15 @@ test "a line that names no platform is given the list's" with scenarios {
 
 test "a line that's skipped doesn't give the list its platform" with scenarios {
   with_tool(() => {
-    write_file("pasted", "{stick},Stick,q:b0,platform:Windows,\n")
+    write_file("pasted", "{generic},Stick,q:b0,platform:Windows,\n")
     expect run_command("build fixes pasted --skip-invalid")
       == CommandResult { stdout: fixes, stderr: "pasted:1: `q` isn't a control\n" }
   })
 }
 
 const linux_pads = """
-  {older},Xbox,a:b0,back:b8,platform:Linux,
-  {stick},Generic,a:b2,platform:Linux,
+  {older_xbox},Xbox,a:b0,back:b8,platform:Linux,
+  {generic},Generic,a:b2,platform:Linux,
 
   """
 
@@ -239,11 +240,12 @@ fn unknown_platform(place: Str, name: Str) -> Text {
 const stopped_by_one = "padlist: stopped by 1 invalid line (see --skip-invalid)\n"
 
 test "a correction's mistyped platform stops every command" with scenarios {
-  command = each("build", "build -o out", "check", "show {pad}", "explain {pad}", "translate {pad}")
+  command =
+    each("build", "build -o out", "check", "show {xbox}", "explain {xbox}", "translate {xbox}")
   name = each("Linux # our kernel", "Linx")
   with_tool(() => {
     write_file("pads", linux_pads)
-    write_file("patch", "+{older},a:b5,platform:{name}\n")
+    write_file("patch", "+{older_xbox},a:b5,platform:{name}\n")
     expect run_command("{command} pads patch -p Linux")
       == refused("{unknown_platform("patch:1", name)}{stopped_by_one}")
     expect read_file("out") == "last list\n"
@@ -253,10 +255,10 @@ test "a correction's mistyped platform stops every command" with scenarios {
 test "a mistyped platform is skipped like any invalid line, and labels no entry" with scenarios {
   (option, label) = each(("", ""), ("-p Linux", "platform:Linux,"))
   with_tool(() => {
-    write_file("pads", "{older},Xbox,a:b0,back:b8,\n{stick},Generic,a:b2,\n")
-    write_file("patch", "+{stick},b:b1\n+{older},a:b5,platform:Linx\n")
+    write_file("pads", "{older_xbox},Xbox,a:b0,back:b8,\n{generic},Generic,a:b2,\n")
+    write_file("patch", "+{generic},b:b1\n+{older_xbox},a:b5,platform:Linx\n")
     expect run_command("build pads patch --skip-invalid {option}") == CommandResult {
-      stdout: "{older},Xbox,a:b0,back:b8,{label}\n{stick},Generic,a:b2,b:b1,{label}\n",
+      stdout: "{older_xbox},Xbox,a:b0,back:b8,{label}\n{generic},Generic,a:b2,b:b1,{label}\n",
       stderr: unknown_platform("patch:2", "Linx"),
     }
   })
@@ -264,20 +266,20 @@ test "a mistyped platform is skipped like any invalid line, and labels no entry"
 
 test "a correction for a platform of the base, or a usual one, is left out" with scenarios {
   with_tool(() => {
-    haiku = "030000007e0500000920000011810000,Switch Pro a:b0,b:b1,platform:Haiku,\n"
+    haiku = "{switch_pro},Switch Pro a:b0,b:b1,platform:Haiku,\n"
     write_file("pads", linux_pads + haiku)
     write_file(
       "patch",
       """
-        +{older},a:b5,platform:haiku
-        +{older},a:b6,platform:mac os x
-        -{stick},platform:Android
-        +{older},b:b1,platform:Linux
+        +{older_xbox},a:b5,platform:haiku
+        +{older_xbox},a:b6,platform:mac os x
+        -{generic},platform:Android
+        +{older_xbox},b:b1,platform:Linux
 
         """,
     )
     expect run_command("build pads patch -p Linux") == CommandResult {
-      stdout: "{older},Xbox,a:b0,back:b8,b:b1,platform:Linux,\n{stick},Generic,a:b2,platform:Linux,\n",
+      stdout: "{older_xbox},Xbox,a:b0,back:b8,b:b1,platform:Linux,\n{generic},Generic,a:b2,platform:Linux,\n",
       stderr: "padlist: left out Haiku (2 lines), mac os x (1 line), Android (1 line)\n",
     }
   })
@@ -286,7 +288,7 @@ test "a correction for a platform of the base, or a usual one, is left out" with
 test "a mistyped platform is reported even if it makes the lists name several" with scenarios {
   with_tool(() => {
     write_file("pads", linux_pads)
-    write_file("patch", "+{older},a:b5,platform:Linx\n")
+    write_file("patch", "+{older_xbox},a:b5,platform:Linx\n")
     choose = "padlist: --platform has to choose one of: Linux (2 lines), Linx (1 line)\n"
     expect run_command("build pads patch {each("", "--skip-invalid")}")
       == refused("{unknown_platform("patch:1", "Linx")}{choose}")
@@ -299,10 +301,10 @@ fn missing_comma(place: Str, text: Str) -> Text {
 
 test "a missing comma before a binding stops the build" with scenarios {
   (line, text) = each(
-    ("{older},Pad a:b1,b:b0", "Pad a:b1"),
-    ("{older},Pada:b1,b:b0", "Pada:b1"),
-    ("+{older},type:xbox360 a:b1", "xbox360 a:b1"),
-    ("+{older},crc:81b9 a:b1", "81b9 a:b1"),
+    ("{older_xbox},Pad a:b1,b:b0", "Pad a:b1"),
+    ("{older_xbox},Pada:b1,b:b0", "Pada:b1"),
+    ("+{older_xbox},type:xbox360 a:b1", "xbox360 a:b1"),
+    ("+{older_xbox},crc:81b9 a:b1", "81b9 a:b1"),
   )
   with_tool(() => {
     write_file("pads", linux_pads)
@@ -314,21 +316,21 @@ test "a missing comma before a binding stops the build" with scenarios {
 
 test "a missing comma is found in every list, and other colons are allowed" with scenarios {
   with_tool(() => {
-    switch = "030000007e0500000920000011810000,Switch Proa:b0,b:b1,platform:Linux,\n"
+    switch = "{switch_pro},Switch Proa:b0,b:b1,platform:Linux,\n"
     write_file("pads", linux_pads + switch)
     write_file(
       "patch",
       """
-        +{older},type:xbox360 dpup:h0.1,b:b1
+        +{older_xbox},type:xbox360 dpup:h0.1,b:b1
         +vendor:045e,name:Stick lefty:-a1~
-        +{stick},name:Arcade: Stick b1,hint:USE_LABELS:=1
+        +{generic},name:Arcade: Stick b1,hint:USE_LABELS:=1
 
         """,
     )
     expect run_command("build pads patch --skip-invalid") == CommandResult {
       stdout: """
-        {older},Xbox,a:b0,back:b8,platform:Linux,
-        {stick},Arcade: Stick b1,a:b2,hint:USE_LABELS:=1,platform:Linux,
+        {older_xbox},Xbox,a:b0,back:b8,platform:Linux,
+        {generic},Arcade: Stick b1,a:b2,hint:USE_LABELS:=1,platform:Linux,
 
         """,
       stderr: [
@@ -343,19 +345,19 @@ test "a missing comma is found in every list, and other colons are allowed" with
 test "a missing comma after a correction's platform is reported as that" with scenarios {
   with_tool(() => {
     write_file("pads", linux_pads)
-    write_file("patch", "+{older},platform:Linux a:b1\n")
+    write_file("patch", "+{older_xbox},platform:Linux a:b1\n")
     expect run_command("build pads patch -p Linux")
       == refused("{missing_comma("patch:1", "Linux a:b1")}{stopped_by_one}")
   })
 }
 
-const sticks = "{pad},Pad,a:b0,leftx:a0,lefty:a1~,platform:Linux,\n"
+const whole_sticks = "{xbox},Pad,a:b0,leftx:a0,lefty:a1~,platform:Linux,\n"
 
 test "correcting half of a whole stick stops every command" with scenarios {
-  command = each("build -o out", "check", "show {pad}", "explain {pad}", "translate {pad}")
+  command = each("build -o out", "check", "show {xbox}", "explain {xbox}", "translate {xbox}")
   with_tool(() => {
-    write_file("sticks", sticks)
-    write_file("patch", "+{pad},+leftx:b4\n")
+    write_file("sticks", whole_sticks)
+    write_file("patch", "+{xbox},+leftx:b4\n")
     expect run_command("{command} sticks patch") == refused("""
       patch:1: `leftx:a0` binds the whole axis. Name both halves, or add `leftx:` to unbind it
       padlist: stopped by 1 invalid line (see --skip-invalid)
@@ -367,10 +369,10 @@ test "correcting half of a whole stick stops every command" with scenarios {
 
 test "no pair is applied from a skipped line that unbinds half of a whole stick" with scenarios {
   with_tool(() => {
-    write_file("sticks", sticks)
-    write_file("patch", "+{pad},b:b1,-lefty:\n")
+    write_file("sticks", whole_sticks)
+    write_file("patch", "+{xbox},b:b1,-lefty:\n")
     expect run_command("build sticks patch --skip-invalid") == CommandResult {
-      stdout: sticks,
+      stdout: whole_sticks,
       stderr: "patch:1: `lefty:a1~` binds the whole axis. Name both halves, or add `lefty:` to unbind it\n",
     }
   })
@@ -378,10 +380,10 @@ test "no pair is applied from a skipped line that unbinds half of a whole stick"
 
 test "a line that names both halves or the whole axis can split a stick" with scenarios {
   with_tool(() => {
-    write_file("sticks", sticks)
-    write_file("patch", "+{pad},+leftx:b4,-leftx:-a0\n+{pad},+lefty:b5,lefty:\n+{pad},-lefty:b6")
+    write_file("sticks", whole_sticks)
+    write_file("patch", "+{xbox},+leftx:b4,-leftx:-a0\n+{xbox},+lefty:b5,lefty:\n+{xbox},-lefty:b6")
     expect run_command("build sticks patch") == CommandResult {
-      stdout: "{pad},Pad,a:b0,+leftx:b4,-leftx:-a0,+lefty:b5,-lefty:b6,platform:Linux,\n",
+      stdout: "{xbox},Pad,a:b0,+leftx:b4,-leftx:-a0,+lefty:b5,-lefty:b6,platform:Linux,\n",
     }
   })
 }
@@ -391,18 +393,18 @@ fn replaces(place: Str, earlier: Str) -> Text {
 }
 
 const two_sdks =
-  "{pad},Pad,a:b0,sdk>=:29,platform:Android,\n{pad},Pad,a:b1,sdk<=:28,platform:Android,\n"
+  "{xbox},Pad,a:b0,sdk>=:29,platform:Android,\n{xbox},Pad,a:b1,sdk<=:28,platform:Android,\n"
 
 test "a line for another condition wins, with a warning in a build" with scenarios {
   with_tool(() => {
     write_file("sdks", two_sdks)
     write_file("empty", "")
     expect run_command("build sdks empty") == CommandResult {
-      stdout: "{pad},Pad,a:b1,sdk<=:28,platform:Android,\n",
+      stdout: "{xbox},Pad,a:b1,sdk<=:28,platform:Android,\n",
       stderr: "sdks:2: replaces the entry from sdks:1, which has other conditions\n",
     }
 
-    for command in ["check", "explain {pad}", "translate {pad}"] {
+    for command in ["check", "explain {xbox}", "translate {xbox}"] {
       ended = run_command("{command} sdks")
       expect (ended.exit_code, ended.stderr) == (0, "")
     }
@@ -421,7 +423,7 @@ test "only a line with a condition warns, and only if the conditions differ" wit
     ("hint:A", "a:b0", false),
   )
   with_tool(() => {
-    write_file("list", "{pad},First,{first}\n{pad},Second,{second}\n")
+    write_file("list", "{xbox},First,{first}\n{xbox},Second,{second}\n")
     expect run_command("build list").stderr
       == if is_warned { replaces("list:2", "list:1") } else { "" }
   })
@@ -431,7 +433,7 @@ test "warnings of conditions are in the lines' order, and name the last change" 
   with_tool(() => {
     write_file(
       "patch",
-      "{stick},Stick,hint:A\n+{pad},b:b7\n{pad},Pad,hint:A\n{stick},Stick,hint:B\n",
+      "{generic},Stick,hint:A\n+{xbox},b:b7\n{xbox},Pad,hint:A\n{generic},Stick,hint:B\n",
     )
     expect run_command("build community patch").stderr
       == [
@@ -444,15 +446,15 @@ test "warnings of conditions are in the lines' order, and name the last change" 
 
 test "a warning of conditions is settled by how the device ends up" with scenarios {
   (patch, is_settled) = each(
-    ("-{pad}", true),
-    ("+{pad},sdk<=:", true),
-    ("{pad},Pad,a:b0", true),
-    ("+{pad},sdk<=:33", false),
-    ("{pad},Pad,a:b2,sdk<=:28", false),
-    ("-{pad}\n{pad},Pad,hint:A", false),
+    ("-{xbox}", true),
+    ("+{xbox},sdk<=:", true),
+    ("{xbox},Pad,a:b0", true),
+    ("+{xbox},sdk<=:33", false),
+    ("{xbox},Pad,a:b2,sdk<=:28", false),
+    ("-{xbox}\n{xbox},Pad,hint:A", false),
   )
   with_tool(() => {
-    write_file("sdks", "{two_sdks}{stick},Stick,hint:A\n")
+    write_file("sdks", "{two_sdks}{generic},Stick,hint:A\n")
     write_file("patch", patch)
     built = run_command("build sdks patch")
     expect (built.exit_code, built.stderr)
@@ -465,29 +467,29 @@ test "a correction reaches each covered entry that exists at that point" with sc
     write_file(
       "pads",
       """
-        030000005e0400008e02000010010000,Old,lefty:a1,a:b0,platform:Linux,
-        03000000790000000600000010010000,Generic,a:b2,platform:Linux,
-        0300b9815e0400008e02000014010000,Checked,lefty:a1,a:b0,platform:Linux,
-        050000005e0400008e02000014010000,Wireless,lefty:a1,a:b0,platform:Linux,
+        {older_xbox},Old,lefty:a1,a:b0,platform:Linux,
+        {generic},Generic,a:b2,platform:Linux,
+        {checked_xbox},Checked,lefty:a1,a:b0,platform:Linux,
+        {wireless_xbox},Wireless,lefty:a1,a:b0,platform:Linux,
 
         """,
     )
     write_file(
       "patch",
       """
-        +model:030000005e0400008e02000015010000,lefty:a1~
+        +model:{unlisted_xbox},lefty:a1~
         -vendor:0079
-        +030000005e0400008e02000010010000,lefty:a4
-        030000005e0400008e02000014010000,New,lefty:a1,a:b0
+        +{older_xbox},lefty:a4
+        {xbox},New,lefty:a1,a:b0
 
         """,
     )
     expect run_command("build pads patch") == CommandResult {
       stdout: """
-        030000005e0400008e02000010010000,Old,a:b0,lefty:a4,platform:Linux,
-        0300b9815e0400008e02000014010000,Checked,a:b0,lefty:a1~,platform:Linux,
-        050000005e0400008e02000014010000,Wireless,lefty:a1,a:b0,platform:Linux,
-        030000005e0400008e02000014010000,New,lefty:a1,a:b0,platform:Linux,
+        {older_xbox},Old,a:b0,lefty:a4,platform:Linux,
+        {checked_xbox},Checked,a:b0,lefty:a1~,platform:Linux,
+        {wireless_xbox},Wireless,lefty:a1,a:b0,platform:Linux,
+        {xbox},New,lefty:a1,a:b0,platform:Linux,
 
         """,
     }
@@ -497,15 +499,15 @@ test "a correction reaches each covered entry that exists at that point" with sc
 test "a skipped line that one covered entry refuses changes none of them" with scenarios {
   with_tool(() => {
     pads = """
-      {older},Old,a:b0,+leftx:+a0,-leftx:-a0,platform:Linux,
-      {pad},New,a:b0,leftx:a0,platform:Linux,
+      {older_xbox},Old,a:b0,+leftx:+a0,-leftx:-a0,platform:Linux,
+      {xbox},New,a:b0,leftx:a0,platform:Linux,
 
       """
     write_file("pads", pads)
-    write_file("patch", "+model:{older},a:b5,+leftx:b4\n")
+    write_file("patch", "+model:{older_xbox},a:b5,+leftx:b4\n")
     expect run_command("build pads patch --skip-invalid") == CommandResult {
       stdout: pads,
-      stderr: "patch:1: {pad}: `leftx:a0` binds the whole axis. Name both halves, or add `leftx:` to unbind it\n",
+      stderr: "patch:1: {xbox}: `leftx:a0` binds the whole axis. Name both halves, or add `leftx:` to unbind it\n",
     }
   })
 }
@@ -515,28 +517,28 @@ test "a selector's line is the last change of each entry that it covers" with sc
     write_file(
       "pads",
       """
-        {older},Old,a:b0,back:b8,platform:Linux,
-        {pad},New,a:b0,back:b6,platform:Linux,
-        {stick},Generic,a:b0,back:b8,platform:Linux,
+        {older_xbox},Old,a:b0,back:b8,platform:Linux,
+        {xbox},New,a:b0,back:b6,platform:Linux,
+        {generic},Generic,a:b0,back:b8,platform:Linux,
 
         """,
     )
     write_file("patch", "+vendor:045e,guide:b8\n+vendor:5e04,guide:\n")
     expect run_command("check pads patch --skip-invalid") == CommandResult {
       exit_code: 1,
-      stdout: "patch:1: Old ({older}): back:b8 and guide:b8 compete for one input\n",
+      stdout: "patch:1: Old ({older_xbox}): back:b8 and guide:b8 compete for one input\n",
       stderr: "patch:2: vendor:5e04 has no entry to amend\n",
     }
 
-    write_file("patch", "+vendor:045e,b:b1\n{pad},New,hint:A\n")
+    write_file("patch", "+vendor:045e,b:b1\n{xbox},New,hint:A\n")
     expect run_command("build pads patch").stderr == replaces("patch:2", "patch:1")
 
     // The second removal doesn't cover the entry that's already gone.
-    write_file("patch", "-{older}\n-model:{older}\n")
-    expect run_command("explain {pad} pads patch").stdout == """
-      {pad} receives no entry
-      not {older}: removed at patch:1
-      not {pad}: removed at patch:2
+    write_file("patch", "-{older_xbox}\n-model:{older_xbox}\n")
+    expect run_command("explain {xbox} pads patch").stdout == """
+      {xbox} receives no entry
+      not {older_xbox}: removed at patch:1
+      not {xbox}: removed at patch:2
 
       """
   })
@@ -546,16 +548,16 @@ test "conflicts fail a check, and are warnings in a build" with scenarios {
   with_tool(() => {
     expect run_command("check community") == CommandResult {}
 
-    write_file("patch", "# Add a stick\n+{stick},lefty:a1~\n")
+    write_file("patch", "# Add a stick\n+{generic},lefty:a1~\n")
     found = """
-      patch:2: Stick ({stick}): dpup:-a1 and lefty:a1~ compete for one input
-      patch:2: Stick ({stick}): dpdown:+a1 and lefty:a1~ compete for one input
+      patch:2: Stick ({generic}): dpup:-a1 and lefty:a1~ compete for one input
+      patch:2: Stick ({generic}): dpdown:+a1 and lefty:a1~ compete for one input
 
       """
     expect run_command("check community patch") == CommandResult { exit_code: 1, stdout: found }
     expect run_command("build community patch -o out") == CommandResult { stderr: found }
 
-    write_file("cure", "+{stick},dpup:h0.1,dpdown:h0.4\n")
+    write_file("cure", "+{generic},dpup:h0.1,dpdown:h0.4\n")
     expect run_command("check community patch cure") == CommandResult {}
   })
 }
@@ -565,16 +567,16 @@ test "a conflict gives its entry's identifier as the built list has it" with sce
     write_file(
       "pads",
       """
-        {older.upper_ascii()},Xbox,a:b0,back:b8,platform:Linux,
-        {pad},Xbox,a:b0,back:b8,crc:81b9,platform:Linux,
+        {older_xbox.upper_ascii()},Xbox,a:b0,back:b8,platform:Linux,
+        {xbox},Xbox,a:b0,back:b8,crc:81b9,platform:Linux,
         xinput,XInput,a:b0,b:b0,platform:Linux,
 
         """,
     )
     write_file("patch", "+vendor:045e,guide:b8\n")
     found = """
-      patch:1: Xbox ({older}): back:b8 and guide:b8 compete for one input
-      patch:1: Xbox (0300b9815e0400008e02000014010000): back:b8 and guide:b8 compete for one input
+      patch:1: Xbox ({older_xbox}): back:b8 and guide:b8 compete for one input
+      patch:1: Xbox ({checked_xbox}): back:b8 and guide:b8 compete for one input
       pads:3: XInput (xinput): a:b0 and b:b0 compete for one input
 
       """
@@ -586,7 +588,7 @@ test "a conflict gives its entry's identifier as the built list has it" with sce
 test "a control character never reaches a built list" with scenarios {
   control = each("\u{1b}", "\u{7f}", "\u{9b}")
   with_tool(() => {
-    write_file("sly", "{pad},Pad{control}2J,a:b0\n{stick},Stick,hint:{control}\n")
+    write_file("sly", "{xbox},Pad{control}2J,a:b0\n{generic},Stick,hint:{control}\n")
     expect run_command("build fixes sly --skip-invalid") == CommandResult {
       stdout: fixes,
       stderr: "sly:1: the line has a control character\nsly:2: the line has a control character\n",
@@ -599,21 +601,21 @@ test "a control character never reaches a built list" with scenarios {
 
 test "a name can't control the terminal through a report" with scenarios {
   with_tool(() => {
-    write_file("sly", "{pad},Pad\u{202e}2J,a:b0,b:b0\n")
+    write_file("sly", "{xbox},Pad\u{202e}2J,a:b0,b:b0\n")
     expect run_command("check sly").stdout
-      == "sly:1: Pad\u{fffd}2J ({pad}): a:b0 and b:b0 compete for one input\n"
+      == "sly:1: Pad\u{fffd}2J ({xbox}): a:b0 and b:b0 compete for one input\n"
 
-    write_file("sly", "{pad},Pad,\u{202e}q:b0\n")
+    write_file("sly", "{xbox},Pad,\u{202e}q:b0\n")
     expect run_command("check sly --skip-invalid").stderr == "sly:1: `\u{fffd}q` isn't a control\n"
   })
 }
 
 test "the layout comes after the corrections, and --swap after the layout" with scenarios {
   with_tool(() => {
-    write_file("patch", "+{pad},a:b9\n")
+    write_file("patch", "+{xbox},a:b9\n")
     write_file("layout", "swap a b\n")
     expect run_command("build fixes patch --swap b=x --layout layout")
-      == CommandResult { stdout: "{pad},Fixed Pad,a:b1,x:b9,\n" }
+      == CommandResult { stdout: "{xbox},Fixed Pad,a:b1,x:b9,\n" }
     expect run_command("build fixes --layout layout -o layout")
       == refused("padlist: --out would overwrite the input layout\n")
   })
@@ -624,13 +626,12 @@ test "swaps above the first `for` and in --swap reach every entry" with scenario
     write_file(
       "pads",
       """
-        030000005e0400008e02000014010000,Xbox,a:b0,b:b1,x:b2,y:b3,start:b7,platform:Linux,
-        030000007e0500000920000011810000,Switch Pro,a:b0,b:b1,x:b2,y:b3,start:b9,platform:Linux,
-        03000000790000000600000010010000,Generic,a:b0,b:b1,x:b2,y:b3,platform:Linux,
+        {xbox},Xbox,a:b0,b:b1,x:b2,y:b3,start:b7,platform:Linux,
+        {switch_pro},Switch Pro,a:b0,b:b1,x:b2,y:b3,start:b9,platform:Linux,
+        {generic},Generic,a:b0,b:b1,x:b2,y:b3,platform:Linux,
 
         """,
     )
-    handheld = "19000000010000000100000001010000"
     write_file("own", "{handheld},Handheld,a:b0,b:b1,x:b2,y:b3,platform:Linux,\n")
     write_file(
       "layout",
@@ -645,9 +646,9 @@ test "swaps above the first `for` and in --swap reach every entry" with scenario
     )
     expect run_command("build pads own --layout layout --swap back=guide") == CommandResult {
       stdout: """
-        030000005e0400008e02000014010000,Xbox,b:b0,a:b1,y:b2,x:b3,guide:b7,platform:Linux,
-        030000007e0500000920000011810000,Switch Pro,a:b0,b:b1,x:b2,y:b3,guide:b9,platform:Linux,
-        03000000790000000600000010010000,Generic,b:b0,a:b1,x:b2,y:b3,platform:Linux,
+        {xbox},Xbox,b:b0,a:b1,y:b2,x:b3,guide:b7,platform:Linux,
+        {switch_pro},Switch Pro,a:b0,b:b1,x:b2,y:b3,guide:b9,platform:Linux,
+        {generic},Generic,b:b0,a:b1,x:b2,y:b3,platform:Linux,
         {handheld},Handheld,b:b0,a:b1,y:b2,x:b3,platform:Linux,
 
         """,
@@ -657,32 +658,31 @@ test "swaps above the first `for` and in --swap reach every entry" with scenario
 
 test "an entry gets a swap once, however many selectors cover it" with scenarios {
   with_tool(() => {
-    wireless = "050000005e0400008e02000014010000"
     write_file(
       "pads",
       """
-        {older},Old,a:b0,b:b1,x:b2,y:b3,platform:Linux,
-        {pad},New,a:b0,b:b1,x:b2,y:b3,platform:Linux,
-        {wireless},Wireless,a:b0,b:b1,x:b2,y:b3,platform:Linux,
+        {older_xbox},Old,a:b0,b:b1,x:b2,y:b3,platform:Linux,
+        {xbox},New,a:b0,b:b1,x:b2,y:b3,platform:Linux,
+        {wireless_xbox},Wireless,a:b0,b:b1,x:b2,y:b3,platform:Linux,
 
         """,
     )
     write_file(
       "layout",
       """
-        for vendor:045E model:030000005e0400008e02000015010000 {older}
+        for vendor:045E model:{unlisted_xbox} {older_xbox}
         swap a b
-        for {wireless}
-        for model:{older} except {pad}
+        for {wireless_xbox}
+        for model:{older_xbox} except {xbox}
         swap b x
 
         """,
     )
     expect run_command("build pads --layout layout") == CommandResult {
       stdout: """
-        {older},Old,x:b0,a:b1,b:b2,y:b3,platform:Linux,
-        {pad},New,b:b0,a:b1,x:b2,y:b3,platform:Linux,
-        {wireless},Wireless,b:b0,a:b1,x:b2,y:b3,platform:Linux,
+        {older_xbox},Old,x:b0,a:b1,b:b2,y:b3,platform:Linux,
+        {xbox},New,b:b0,a:b1,x:b2,y:b3,platform:Linux,
+        {wireless_xbox},Wireless,b:b0,a:b1,x:b2,y:b3,platform:Linux,
 
         """,
     }
@@ -694,22 +694,21 @@ test "a device that receives another revision's entry gets that entry's swaps" w
     write_file(
       "pads",
       """
-        {older},Old,a:b0,b:b1,x:b2,y:b3,lefty:a1,platform:Linux,
-        {pad},New,a:b0,b:b1,x:b2,y:b3,lefty:a1,platform:Linux,
+        {older_xbox},Old,a:b0,b:b1,x:b2,y:b3,lefty:a1,platform:Linux,
+        {xbox},New,a:b0,b:b1,x:b2,y:b3,lefty:a1,platform:Linux,
 
         """,
     )
-    write_file("patch", "+model:{pad},lefty:a1~\n")
-    write_file("layout", "for {pad}\nswap x y\nfor {older}\nswap a b\n")
-    newer = "030000005e0400008e02000015010000"
-    expect run_command("explain {newer} pads patch --layout layout") == CommandResult {
+    write_file("patch", "+model:{xbox},lefty:a1~\n")
+    write_file("layout", "for {xbox}\nswap x y\nfor {older_xbox}\nswap a b\n")
+    expect run_command("explain {unlisted_xbox} pads patch --layout layout") == CommandResult {
       stdout: """
-        {newer} receives Old: a match that ignores the revision
+        {unlisted_xbox} receives Old: a match that ignores the revision
           added at pads:1
           amended at patch:1
           swapped a=b
-          {older},Old,b:b0,a:b1,x:b2,y:b3,lefty:a1~,platform:Linux,
-        not {pad} (New, patch:1): as good a match, but later in the list
+          {older_xbox},Old,b:b0,a:b1,x:b2,y:b3,lefty:a1~,platform:Linux,
+        not {xbox} (New, patch:1): as good a match, but later in the list
 
         """,
     }
@@ -732,7 +731,7 @@ test "an option that takes one value is refused a second, and nothing is saved" 
     ("build fixes --layout first --layout second -o first", "--layout"),
     ("build fixes -o first --out second", "--out"),
     ("build fixes -p Windows --platform Linux", "--platform"),
-    ("translate {pad} fixes --samples first --samples second", "--samples"),
+    ("translate {xbox} fixes --samples first --samples second", "--samples"),
   )
   with_tool(() => {
     write_file("first", "swap a b\n")
@@ -757,23 +756,23 @@ test "an invalid swap always stops the run" with scenarios {
 }
 
 test "a layout that's malformed or aimed at nothing stops every command" with scenarios {
-  command = each("build -o out", "check", "show {pad}", "explain {pad}", "translate {pad}")
+  command = each("build -o out", "check", "show {xbox}", "explain {xbox}", "translate {xbox}")
   (aim, reason) = each(
     ("all except vendor:057e", "vendor:057e covers no entry"),
-    ("{pad} vendor:057E", "vendor:057E covers no entry"),
-    ("{older}", "{older} covers no entry"),
+    ("{xbox} vendor:057E", "vendor:057E covers no entry"),
+    ("{older_xbox}", "{older_xbox} covers no entry"),
     ("model:045e", "`model:045e` isn't a selector like ID, model:ID or vendor:057e"),
   )
   with_tool(() => {
     write_file(
       "pads",
       """
-        030000005e0400008e02000014010000,Xbox,a:b0,b:b1,x:b2,y:b3,platform:Linux,
-        030000007e0500000920000011810000,Switch Pro,a:b0,b:b1,x:b2,y:b3,platform:Linux,
+        {xbox},Xbox,a:b0,b:b1,x:b2,y:b3,platform:Linux,
+        {switch_pro},Switch Pro,a:b0,b:b1,x:b2,y:b3,platform:Linux,
 
         """,
     )
-    write_file("patch", "-model:030000007e0500000920000011810000\n")
+    write_file("patch", "-model:{switch_pro}\n")
     write_file("layout", "# A is on the right.\nfor {aim}\n{each("swap a b\n", "")}")
     expect run_command("{command} pads patch --layout layout --skip-invalid")
       == refused("layout:2: {reason}\npadlist: stopped by an invalid layout\n")
@@ -797,7 +796,7 @@ test "a selector that covers nothing is reported after the line that may be why"
 
 test "a `for` needn't apply to any entry, if each of its selectors covers one" with scenarios {
   with_tool(() => {
-    write_file("layout", "for {pad} except vendor:045e\nswap a b\n")
+    write_file("layout", "for {xbox} except vendor:045e\nswap a b\n")
     expect run_command("build community fixes --layout layout") == CommandResult { stdout: merged }
 
     write_file("empty", "")
@@ -808,33 +807,31 @@ test "a `for` needn't apply to any entry, if each of its selectors covers one" w
 
 test "an explanation has the entry's history, and the entries that lost" with scenarios {
   with_tool(() => {
-    checked = "0300b9815e0400008e02000014010000"
-    write_file("first", "{older},Older,a:b0\n{checked},Checked,a:b0\n")
-    write_file("patch", "+{pad},guide:b1\n")
-    expect run_command("explain {pad} first community fixes patch --swap a=b") == CommandResult {
+    write_file("first", "{older_xbox},Older,a:b0\n{checked_xbox},Checked,a:b0\n")
+    write_file("patch", "+{xbox},guide:b1\n")
+    expect run_command("explain {xbox} first community fixes patch --swap a=b") == CommandResult {
       stdout: """
-        {pad} receives Fixed Pad: an exact match
+        {xbox} receives Fixed Pad: an exact match
           added at community:3
           replaced at fixes:1
           amended at patch:1
           swapped a=b
-          {pad},Fixed Pad,b:b3,a:b1,guide:b1,
+          {xbox},Fixed Pad,b:b3,a:b1,guide:b1,
           conflict: a:b1 and guide:b1 compete for one input
-        not {older} (Older, first:1): only a match that ignores the revision
-        not {checked} (Checked, first:2): only for a device with its checksum
+        not {older_xbox} (Older, first:1): only a match that ignores the revision
+        not {checked_xbox} (Checked, first:2): only for a device with its checksum
 
         """,
     }
 
-    newer = "030000005e0400008e02000020010000"
-    write_file("patch", "-{checked}\n")
-    expect run_command("explain {newer} first community patch") == CommandResult {
+    write_file("patch", "-{checked_xbox}\n")
+    expect run_command("explain {newer_xbox} first community patch") == CommandResult {
       stdout: """
-        {newer} receives Older: a match that ignores the revision
+        {newer_xbox} receives Older: a match that ignores the revision
           added at first:1
-          {older},Older,a:b0,
-        not {pad} (Pad, community:3): as good a match, but later in the list
-        not {checked}: removed at patch:1
+          {older_xbox},Older,a:b0,
+        not {xbox} (Pad, community:3): as good a match, but later in the list
+        not {checked_xbox}: removed at patch:1
 
         """,
     }
@@ -844,13 +841,13 @@ test "an explanation has the entry's history, and the entries that lost" with sc
 test "an entry that comes back is added again, and other models' removals aren't shown"
     with scenarios {
   with_tool(() => {
-    write_file("patch", "-{stick}\n-{pad}\n")
-    expect run_command("explain {pad} community patch fixes").stdout == """
-      {pad} receives Fixed Pad: an exact match
+    write_file("patch", "-{generic}\n-{xbox}\n")
+    expect run_command("explain {xbox} community patch fixes").stdout == """
+      {xbox} receives Fixed Pad: an exact match
         added at community:3
         removed at patch:2
         added at fixes:1
-        {pad},Fixed Pad,a:b3,b:b1,
+        {xbox},Fixed Pad,a:b3,b:b1,
 
       """
   })
@@ -858,18 +855,18 @@ test "an entry that comes back is added again, and other models' removals aren't
 
 test "a device that receives nothing" with scenarios {
   with_tool(() => {
-    expect run_command("explain {stick} fixes")
-      == CommandResult { exit_code: 1, stdout: "{stick} receives no entry\n" }
+    expect run_command("explain {generic} fixes")
+      == CommandResult { exit_code: 1, stdout: "{generic} receives no entry\n" }
     expect run_command("explain 045e:028e fixes")
       == refused("padlist: DEVICE has to be a device identifier of 32 hex digits (see --help)\n")
   })
 }
 
 const switch_pads = """
-  050000007e0500000920000001800000,Wireless Pro,a:b0,b:b1,platform:Linux,
-  030000005e0400008e02000014010000,Xbox,a:b0,b:b1,platform:Linux,
-  050000007e0567612032204849440000,Named,a:b0,b:b1,platform:Linux,
-  030000007e0500000920000011810000,Switch Pro,a:b0,b:b1,platform:Linux,
+  {wireless_pro},Wireless Pro,a:b0,b:b1,platform:Linux,
+  {xbox},Xbox,a:b0,b:b1,platform:Linux,
+  {lookalike},Named,a:b0,b:b1,platform:Linux,
+  {switch_pro},Switch Pro,a:b0,b:b1,platform:Linux,
 
   """
 
@@ -878,17 +875,17 @@ test "show prints the covered entries as they would be built" with scenarios {
     write_file("pads", switch_pads)
     expect run_command("show vendor:057E pads --swap a=b") == CommandResult {
       stdout: """
-        050000007e0500000920000001800000,Wireless Pro,b:b0,a:b1,platform:Linux,
-        030000007e0500000920000011810000,Switch Pro,b:b0,a:b1,platform:Linux,
+        {wireless_pro},Wireless Pro,b:b0,a:b1,platform:Linux,
+        {switch_pro},Switch Pro,b:b0,a:b1,platform:Linux,
 
         """,
     }
 
-    write_file("layout", "for model:030000007e0500000920000011810000\nswap a b\n")
+    write_file("layout", "for model:{switch_pro}\nswap a b\n")
     expect run_command("show vendor:057E pads --layout layout") == CommandResult {
       stdout: """
-        050000007e0500000920000001800000,Wireless Pro,a:b0,b:b1,platform:Linux,
-        030000007e0500000920000011810000,Switch Pro,b:b0,a:b1,platform:Linux,
+        {wireless_pro},Wireless Pro,a:b0,b:b1,platform:Linux,
+        {switch_pro},Switch Pro,b:b0,a:b1,platform:Linux,
 
         """,
     }
@@ -902,11 +899,11 @@ test "show prints the covered entries as they would be built" with scenarios {
 test "show makes none of a build's refusals or warnings" with scenarios {
   with_tool(() => {
     write_file("empty", "")
-    expect run_command("show {pad} empty") == CommandResult { exit_code: 1 }
+    expect run_command("show {xbox} empty") == CommandResult { exit_code: 1 }
 
-    write_file("cut", "{pad},Pad,hint:A\n{pad},Pad\u{202e},a:b0,b:b0,hint:B")
-    expect run_command("show {pad} cut")
-      == CommandResult { stdout: "{pad},Pad\u{fffd},a:b0,b:b0,hint:B,\n" }
+    write_file("cut", "{xbox},Pad,hint:A\n{xbox},Pad\u{202e},a:b0,b:b0,hint:B")
+    expect run_command("show {xbox} cut")
+      == CommandResult { stdout: "{xbox},Pad\u{fffd},a:b0,b:b0,hint:B,\n" }
   })
 }
 
@@ -915,7 +912,7 @@ test "samples are translated by the entry that the device receives" with scenari
     input = "b2=1   a1=-32768\n# centered\na1=0\nb7=1\n"
     expected = CommandResult {
       stdout: """
-        {stick} receives Stick: an exact match
+        {generic} receives Stick: an exact match
         b2=1 a1=-32768 -> b=1 dpup=1
         a1=0 -> at rest
         b7=1 -> at rest
@@ -923,38 +920,34 @@ test "samples are translated by the entry that the device receives" with scenari
         """,
     }
 
-    expect run_command("translate {stick} community --swap a=b", input: input) == expected
+    expect run_command("translate {generic} community --swap a=b", input: input) == expected
     write_file("samples", input)
-    expect run_command("translate {stick} community --swap a=b --samples samples") == expected
-    expect run_command("translate {stick} fixes --samples samples")
-      == CommandResult { exit_code: 1, stdout: "{stick} receives no entry\n" }
+    expect run_command("translate {generic} community --swap a=b --samples samples") == expected
+    expect run_command("translate {generic} fixes --samples samples")
+      == CommandResult { exit_code: 1, stdout: "{generic} receives no entry\n" }
   })
 }
 
 test "an invalid sample is reported, and the others are translated" with scenarios {
   with_tool(() => {
     write_file("samples", "b0=2\nb0=1\n")
-    expect run_command("translate {pad} community --samples samples") == CommandResult {
+    expect run_command("translate {xbox} community --samples samples") == CommandResult {
       exit_code: 2,
-      stdout: "{pad} receives Pad: an exact match\nb0=1 -> a=1\n",
+      stdout: "{xbox} receives Pad: an exact match\nb0=1 -> a=1\n",
       stderr: "samples:1: `b0=2` isn't a reading: b0=0 or 1, h0=0 to 15, a0=-32768 to 32767\n",
     }
   })
 }
 
-// A line of a list, with the same bindings for every pad.
-fn line_for(id: Str, name: Str) -> Text { "{id},{name},a:b0,b:b1,platform:Linux,\n" }
-
-const generic = line_for(stick, "Generic")
-const xbox = line_for(pad, "Xbox")
-const ps4 = line_for("050000004c050000c405000000810000", "PS4")
-const switch_pro = line_for("030000007e0500000920000011810000", "Switch Pro")
-const sn30 = line_for("03000000c82d00000161000011010000", "SN30")
+// A list in which every pad has the same name and bindings.
+fn list_of(ids: [Str]) -> Text {
+  ids.map(id => "{id},Pad,a:b0,b:b1,platform:Linux,\n").join("")
+}
 
 test "--sort goes by vendor, on standard output and in a file" with scenarios {
   with_tool(() => {
-    shuffled = [sn30, switch_pro, xbox, ps4, generic].join("")
-    sorted = [generic, xbox, ps4, switch_pro, sn30].join("")
+    shuffled = list_of([sn30, switch_pro, xbox, ps4, generic])
+    sorted = list_of([generic, xbox, ps4, switch_pro, sn30])
     write_file("pads", shuffled)
     expect run_command("build pads") == CommandResult { stdout: shuffled }
     expect run_command("build pads --sort") == CommandResult { stdout: sorted }
@@ -965,28 +958,22 @@ test "--sort goes by vendor, on standard output and in a file" with scenarios {
 }
 
 test "--sort then goes by product and bus, whatever the checksum" with scenarios {
-  series = line_for("030000005e040000120b000005050000", "Series")
-  one = line_for("030000005e040000ea02000001030000", "One")
-  wireless = line_for("050000005e0400008e02000000010000", "Wireless")
-  checked = line_for("0300b9815e0400008e02000014010000", "Checked")
   with_tool(() => {
-    write_file("pads", [series, one, wireless, checked].join(""))
-    expect run_command("build --sort pads")
-      == CommandResult { stdout: [checked, wireless, one, series].join("") }
+    write_file("pads", list_of([xbox_series, xbox_one, older_wireless_xbox, checked_xbox]))
+    expect run_command("build --sort pads") == CommandResult {
+      stdout: list_of([checked_xbox, older_wireless_xbox, xbox_one, xbox_series]),
+    }
   })
 }
 
 test "--sort puts the entries that have no vendor last, in text order" with scenarios {
-  xinput = line_for("xinput", "XInput")
-  shouted = line_for("5E048E02000000000000504944564944", "Older form")
-  written = line_for("5e048e02000000000000504944564944", "Older form")
-  moga = line_for("050000004d6f6761203220484944ab00", "Moga")
   with_tool(() => {
-    write_file("pads", [xinput, shouted, sn30, moga, xbox].join(""))
+    write_file("pads", list_of(["xinput", xbox_in_older_form.upper_ascii(), sn30, moga, xbox]))
     expect run_command("build pads --sort")
-      == CommandResult { stdout: [xbox, sn30, moga, written, xinput].join("") }
+      == CommandResult { stdout: list_of([xbox, sn30, moga, xbox_in_older_form, "xinput"]) }
 
-    // It's the text in the built list that counts, with its checksum and in lower case.
+    // It's the text in the built list that counts, with its checksum and in lower case. So these
+    // identifiers are written out.
     write_file(
       "pads",
       """
@@ -1010,17 +997,17 @@ test "--sort puts the entries that have no vendor last, in text order" with scen
 }
 
 test "--sort comes after the corrections and the layout" with scenarios {
-  twin = "03000000100800000100000000000000,Twin,a:b0,b:b1,platform:Windows,\n"
-  handheld = "19000000010000000100000001010000"
+  foreign = "{twin},Twin,a:b0,b:b1,platform:Windows,\n"
   with_tool(() => {
-    write_file("pads", [switch_pro, twin, xbox, generic].join(""))
+    write_file("pads", list_of([switch_pro]) + foreign + list_of([xbox, generic]))
     write_file("patch", "{handheld},Handheld,a:b0,b:b1\n-vendor:0079\n+vendor:045e,guide:b8\n")
     write_file("layout", "for all except vendor:057e\nswap a b\n")
     expect run_command("build pads patch --layout layout -p Linux --sort") == CommandResult {
       stdout: """
         {handheld},Handheld,b:b0,a:b1,platform:Linux,
-        {pad},Xbox,b:b0,a:b1,guide:b8,platform:Linux,
-        {switch_pro}
+        {xbox},Pad,b:b0,a:b1,guide:b8,platform:Linux,
+        {switch_pro},Pad,a:b0,b:b1,platform:Linux,
+
         """,
       stderr: "padlist: left out Windows (1 line)\n",
     }
@@ -1029,39 +1016,37 @@ test "--sort comes after the corrections and the layout" with scenarios {
 
 test "a device whose revision isn't listed receives the same entry from a sorted list"
     with scenarios {
-  newer = "030000005e0400008e02000020010000"
-  unlisted = "030000005e0400008e02000099090000"
+  first = "{xbox},First,a:b0,b:b1,platform:Linux,\n"
   with_tool(() => {
-    write_file("pads", [xbox, line_for(newer, "Newer"), line_for(older, "Older")].join(""))
+    write_file("pads", first + list_of([newer_xbox, older_xbox]))
     expect run_command("build pads --sort -o out") == CommandResult {}
-    expect read_file("out") == [xbox, line_for(older, "Older"), line_for(newer, "Newer")].join("")
-    expect run_command("explain {unlisted} {each("pads", "out")}").stdout.lines()[0]
-      == "{unlisted} receives Xbox: a match that ignores the revision"
+    expect read_file("out") == first + list_of([older_xbox, newer_xbox])
+    expect run_command("explain {latest_xbox} {each("pads", "out")}").stdout.lines()[0]
+      == "{latest_xbox} receives First: a match that ignores the revision"
 
     // The first that's left after the corrections is the one that counts.
-    write_file("patch", "-{pad}\n")
-    expect run_command("build pads patch --sort").stdout
-      == line_for(newer, "Newer") + line_for(older, "Older")
+    write_file("patch", "-{xbox}\n")
+    expect run_command("build pads patch --sort").stdout == list_of([newer_xbox, older_xbox])
   })
 }
 
 test "--sort leaves the warnings in their order" with scenarios {
-  retro = "03000000790000001100000010010000,Retro Pad,back:b8,guide:b8,platform:Linux,\n"
+  clashing = "{retro},Retro Pad,back:b8,guide:b8,platform:Linux,\n"
   with_tool(() => {
-    write_file("pads", [xbox, retro, generic].join(""))
-    sorted = [generic, retro, xbox].join("")
-    warning = "pads:2: Retro Pad (03000000790000001100000010010000): back:b8 and guide:b8 compete for one input\n"
+    write_file("pads", list_of([xbox]) + clashing + list_of([generic]))
+    sorted = list_of([generic]) + clashing + list_of([xbox])
+    warning = "pads:2: Retro Pad ({retro}): back:b8 and guide:b8 compete for one input\n"
     expect run_command("build pads --sort") == CommandResult { stdout: sorted, stderr: warning }
 
-    write_file("patch", "+{pad},x:b0\n")
+    write_file("patch", "+{xbox},x:b0\n")
     expect run_command("build pads patch --sort").stderr
-      == "patch:1: Xbox ({pad}): a:b0 and x:b0 compete for one input\n{warning}"
+      == "patch:1: Pad ({xbox}): a:b0 and x:b0 compete for one input\n{warning}"
   })
 }
 
 test "--sort doesn't let a cut download through" with scenarios {
   with_tool(() => {
-    write_file("download", "{switch_pro}{pad},Xbox,a:b0,b")
+    write_file("download", list_of([switch_pro]) + "{xbox},Xbox,a:b0,b")
     invalid = "download:2: `b` isn't a pair such as a:b0\n"
     expect run_command("build download --sort")
       == refused("{cut_short}{invalid}padlist: stopped by 1 invalid line (see --skip-invalid)\n")
@@ -1070,20 +1055,22 @@ test "--sort doesn't let a cut download through" with scenarios {
 }
 
 test "one oddly spelled line doesn't respell the list, wherever it is" with scenarios {
-  odd = switch_pro.replace("Linux", "LINUX")
+  odd = list_of([switch_pro]).replace("Linux", "LINUX")
+  usual = list_of([xbox, generic])
   with_tool(() => {
-    write_file("pads", each(odd + xbox + generic, xbox + generic + odd))
+    write_file("pads", each(odd + usual, usual + odd))
     expect run_command("build pads -p Linux --sort")
-      == CommandResult { stdout: generic + xbox + switch_pro }
+      == CommandResult { stdout: list_of([generic, xbox, switch_pro]) }
   })
 }
 
 test "of equally common spellings, the first in byte order is used" with scenarios {
-  quiet = generic.replace("Linux", "linux")
+  quiet = list_of([generic]).replace("Linux", "linux")
+  usual = list_of([xbox])
   with_tool(() => {
-    write_file("pads", each(quiet + xbox, xbox + quiet))
+    write_file("pads", each(quiet + usual, usual + quiet))
     expect run_command("build pads --sort {each("", "-p Linux", "-p linux")}")
-      == CommandResult { stdout: generic + xbox }
+      == CommandResult { stdout: list_of([generic, xbox]) }
   })
 }
 
@@ -1092,23 +1079,23 @@ test "a correction counts once for its spelling, and an invalid line not at all"
     write_file(
       "pads",
       """
-        {older},Old,a:b0,platform:linux,
-        {pad},New,a:b0,platform:Linux,
-        {stick},Generic,a:q2,platform:linux,
-        030000007e0500000920000011810000,Switch Pro,a:b1,platform:Linux,
+        {older_xbox},Old,a:b0,platform:linux,
+        {xbox},New,a:b0,platform:Linux,
+        {generic},Generic,a:q2,platform:linux,
+        {switch_pro},Switch Pro,a:b1,platform:Linux,
 
         """,
     )
     write_file("patch", "+vendor:045e,b:b1,platform:linux\n")
     expect run_command("show vendor:045e pads patch -p LINUX --skip-invalid") == CommandResult {
-      stdout: line_for(older, "Old") + line_for(pad, "New"),
+      stdout: "{older_xbox},Old,a:b0,b:b1,platform:Linux,\n{xbox},New,a:b0,b:b1,platform:Linux,\n",
       stderr: "pads:3: `q2` isn't an input such as b0, h0.1, a2, +a2 or a2~\n",
     }
   })
 }
 
 test "only a build takes --sort" with scenarios {
-  command = each("check", "show vendor:045e", "explain {pad}", "translate {pad}")
+  command = each("check", "show vendor:045e", "explain {xbox}", "translate {xbox}")
   with_tool(() => {
     expect run_command("{command} community --sort")
       == refused("padlist: unknown option --sort (see --help)\n")
