@@ -8,24 +8,10 @@ import ./end_to_end/pads {
   older_xbox, ps4, retro, sn30, switch_pro, twin, unlisted_xbox, wireless_pro, wireless_xbox, xbox,
   xbox_in_older_form, xbox_one, xbox_series,
 }
-
-const community = """
-  # Community list
-
-  {xbox},Pad,a:b0,b:b1,leftx:a0,
-  {generic},Stick,a:b2,dpup:-a1,dpdown:+a1,
-
-  """
-
-const fixes = "{xbox},Fixed Pad,a:b3,b:b1,\n"
-const merged = "{fixes}{generic},Stick,a:b2,dpup:-a1,dpdown:+a1,\n"
-
-fn with_tool(scene: fn()) {
-  files: List<(Str, [u8])> = [("community", community), ("fixes", fixes), ("out", "last list\n")]
-  scenarios.run(main, autostart: false, files: files, scene)
+import ./end_to_end/setup {
+  all_but_build, every_command, fixes, last_list, list_of, merged, refused, stopped_by_one,
+  with_tool,
 }
-
-fn refused(stderr: Str) -> CommandResult { CommandResult { exit_code: 2, stderr } }
 
 test "a later line replaces an earlier one, in its place" with scenarios {
   with_tool(() => {
@@ -53,7 +39,7 @@ test "invalid lines are all reported, and stop the build unless they're skipped"
       """
     expect run_command("build community fixes bad -o out")
       == refused("{problems}padlist: stopped by 3 invalid lines (see --skip-invalid)\n")
-    expect read_file("out") == "last list\n"
+    expect read_file("out") == last_list
     expect run_command("build community fixes bad --skip-invalid")
       == CommandResult { stdout: merged, stderr: problems }
   })
@@ -67,7 +53,7 @@ const unusable = "padlist: stopped by an unusable base\n"
 fn expect_refusal(arguments: Str, stderr: Str) {
   expect run_command("build {arguments} --skip-invalid") == refused(stderr)
   expect run_command("build {arguments} --skip-invalid -o out") == refused(stderr)
-  expect read_file("out") == "last list\n"
+  expect read_file("out") == last_list
 }
 
 test "an empty download or an error page doesn't replace the last list" with scenarios {
@@ -122,8 +108,7 @@ test "an unusable base is reported even if something else stops the build" with 
     write_file("download", "{xbox},Pad,a:b0\n{generic},Stick,lef")
     expect run_command("build download") == refused("""
       {cut_short}download:2: `lef` isn't a pair such as a:b0
-      padlist: stopped by 1 invalid line (see --skip-invalid)
-
+      {stopped_by_one}
       """)
 
     write_file("download", "{xbox},Pad,a:b0,platform:Windows,\n")
@@ -159,7 +144,7 @@ test "only a build refuses a base" with scenarios {
     expect run_command("translate {xbox} empty") == nothing
 
     write_file("cut", fixes.trim())
-    for command in ["check", "explain {xbox}", "translate {xbox}"] {
+    for command in all_but_build {
       ended = run_command("{command} cut")
       expect (ended.exit_code, ended.stderr) == (0, "")
     }
@@ -204,8 +189,7 @@ test "a name in Latin-1 only matters on its own platform" with scenarios {
       all: the base has no entries for Windows
       padlist: left out Linux (1 line)
       all:2: the line isn't UTF-8
-      padlist: stopped by 1 invalid line (see --skip-invalid)
-
+      {stopped_by_one}
       """)
   })
 }
@@ -237,18 +221,15 @@ fn unknown_platform(place: Str, name: Str) -> Text {
   "{place}: `{name}` isn't a platform of the base or --platform, or Windows, Mac OS X, Linux, Android or iOS\n"
 }
 
-const stopped_by_one = "padlist: stopped by 1 invalid line (see --skip-invalid)\n"
-
 test "a correction's mistyped platform stops every command" with scenarios {
-  command =
-    each("build", "build -o out", "check", "show {xbox}", "explain {xbox}", "translate {xbox}")
+  command = each(every_command)
   name = each("Linux # our kernel", "Linx")
   with_tool(() => {
     write_file("pads", linux_pads)
     write_file("patch", "+{older_xbox},a:b5,platform:{name}\n")
     expect run_command("{command} pads patch -p Linux")
       == refused("{unknown_platform("patch:1", name)}{stopped_by_one}")
-    expect read_file("out") == "last list\n"
+    expect read_file("out") == last_list
   })
 }
 
@@ -354,16 +335,15 @@ test "a missing comma after a correction's platform is reported as that" with sc
 const whole_sticks = "{xbox},Pad,a:b0,leftx:a0,lefty:a1~,platform:Linux,\n"
 
 test "correcting half of a whole stick stops every command" with scenarios {
-  command = each("build -o out", "check", "show {xbox}", "explain {xbox}", "translate {xbox}")
+  command = each(every_command)
   with_tool(() => {
     write_file("sticks", whole_sticks)
     write_file("patch", "+{xbox},+leftx:b4\n")
     expect run_command("{command} sticks patch") == refused("""
       patch:1: `leftx:a0` binds the whole axis. Name both halves, or add `leftx:` to unbind it
-      padlist: stopped by 1 invalid line (see --skip-invalid)
-
+      {stopped_by_one}
       """)
-    expect read_file("out") == "last list\n"
+    expect read_file("out") == last_list
   })
 }
 
@@ -404,7 +384,7 @@ test "a line for another condition wins, with a warning in a build" with scenari
       stderr: "sdks:2: replaces the entry from sdks:1, which has other conditions\n",
     }
 
-    for command in ["check", "explain {xbox}", "translate {xbox}"] {
+    for command in all_but_build {
       ended = run_command("{command} sdks")
       expect (ended.exit_code, ended.stderr) == (0, "")
     }
@@ -756,7 +736,7 @@ test "an invalid swap always stops the run" with scenarios {
 }
 
 test "a layout that's malformed or aimed at nothing stops every command" with scenarios {
-  command = each("build -o out", "check", "show {xbox}", "explain {xbox}", "translate {xbox}")
+  command = each(every_command)
   (aim, reason) = each(
     ("all except vendor:057e", "vendor:057e covers no entry"),
     ("{xbox} vendor:057E", "vendor:057E covers no entry"),
@@ -776,7 +756,7 @@ test "a layout that's malformed or aimed at nothing stops every command" with sc
     write_file("layout", "# A is on the right.\nfor {aim}\n{each("swap a b\n", "")}")
     expect run_command("{command} pads patch --layout layout --skip-invalid")
       == refused("layout:2: {reason}\npadlist: stopped by an invalid layout\n")
-    expect read_file("out") == "last list\n"
+    expect read_file("out") == last_list
   })
 }
 
@@ -788,8 +768,7 @@ test "a selector that covers nothing is reported after the line that may be why"
       own:1: `q` isn't a control
       layout:1: xinput covers no entry
       layout:1: model:xinput covers no entry
-      padlist: stopped by 1 invalid line (see --skip-invalid)
-
+      {stopped_by_one}
       """)
   })
 }
@@ -939,11 +918,6 @@ test "an invalid sample is reported, and the others are translated" with scenari
   })
 }
 
-// A list in which every pad has the same name and bindings.
-fn list_of(ids: [Str]) -> Text {
-  ids.map(id => "{id},Pad,a:b0,b:b1,platform:Linux,\n").join("")
-}
-
 test "--sort goes by vendor, on standard output and in a file" with scenarios {
   with_tool(() => {
     shuffled = list_of([sn30, switch_pro, xbox, ps4, generic])
@@ -1048,8 +1022,7 @@ test "--sort doesn't let a cut download through" with scenarios {
   with_tool(() => {
     write_file("download", list_of([switch_pro]) + "{xbox},Xbox,a:b0,b")
     invalid = "download:2: `b` isn't a pair such as a:b0\n"
-    expect run_command("build download --sort")
-      == refused("{cut_short}{invalid}padlist: stopped by 1 invalid line (see --skip-invalid)\n")
+    expect run_command("build download --sort") == refused("{cut_short}{invalid}{stopped_by_one}")
     expect_refusal("download --sort", "{cut_short}{invalid}{unusable}")
   })
 }
@@ -1095,7 +1068,7 @@ test "a correction counts once for its spelling, and an invalid line not at all"
 }
 
 test "only a build takes --sort" with scenarios {
-  command = each("check", "show vendor:045e", "explain {xbox}", "translate {xbox}")
+  command = each(all_but_build)
   with_tool(() => {
     expect run_command("{command} community --sort")
       == refused("padlist: unknown option --sort (see --help)\n")
@@ -1129,12 +1102,12 @@ test "a build that can't save leaves the last list, or says that it hasn't" with
     if ended.exit_code == 0 or ended.stderr.contains("the new list is in place") {
       expect read_file("out") == merged
     } else if ended.exit_code == 2 or ended.stderr.contains("the output was lost") {
-      expect read_file("out") == "last list\n"
+      expect read_file("out") == last_list
     } else {
       // It also couldn't read the file back, or couldn't write its message.
       expect ended.exit_code == 3
       expect ended.stderr == "" or ended.stderr.contains("may not have been saved")
-      expect read_file("out") == merged or read_file("out") == "last list\n"
+      expect read_file("out") == merged or read_file("out") == last_list
     }
   })
 }
