@@ -9,146 +9,8 @@ import ./end_to_end/pads {
   xbox_in_older_form, xbox_one, xbox_series,
 }
 import ./end_to_end/setup {
-  all_but_build, every_command, fixes, last_list, list_of, merged, refused, stopped_by_one,
-  with_tool,
-}
-
-test "a later line replaces an earlier one, in its place" with scenarios {
-  with_tool(() => {
-    expect run_command("build community fixes") == CommandResult { stdout: merged }
-    expect run_command("build community fixes -o out") == CommandResult {}
-    expect read_file("out") == merged
-  })
-}
-
-test "a byte-order mark, CR LF and a comment in Latin-1 are accepted" with scenarios {
-  with_tool(() => {
-    write_file("dos", concat([[0xef, 0xbb, 0xbf], "{xbox},Pad,a:b0\r\n# Jos", [0xe9], "\r\n"]))
-    expect run_command("build dos") == CommandResult { stdout: "{xbox},Pad,a:b0,\n" }
-  })
-}
-
-test "invalid lines are all reported, and stop the build unless they're skipped" with scenarios {
-  with_tool(() => {
-    write_file("bad", concat(["{xbox},Pad,q:b0\n{xbox},Jos", [0xe9], "\n# Old Mac\r{xbox},Pad\n"]))
-    problems = """
-      bad:1: `q` isn't a control
-      bad:2: the line isn't UTF-8
-      bad:3: the line has a control character
-
-      """
-    expect run_command("build community fixes bad -o out")
-      == refused("{problems}padlist: stopped by 3 invalid lines (see --skip-invalid)\n")
-    expect read_file("out") == last_list
-    expect run_command("build community fixes bad --skip-invalid")
-      == CommandResult { stdout: merged, stderr: problems }
-  })
-}
-
-const cut_short = "download: the base doesn't end with a line break, so it may be cut short\n"
-const no_entries = "download: the base has no entries\n"
-const unusable = "padlist: stopped by an unusable base\n"
-
-// The build is refused whether it prints or saves, and even with --skip-invalid.
-fn expect_refusal(arguments: Str, stderr: Str) {
-  expect run_command("build {arguments} --skip-invalid") == refused(stderr)
-  expect run_command("build {arguments} --skip-invalid -o out") == refused(stderr)
-  expect read_file("out") == last_list
-}
-
-test "an empty download or an error page doesn't replace the last list" with scenarios {
-  (download, problems) = each(
-    ("", ""),
-    ("# Community list\n", ""),
-    ("{xbox},Pad,a:b0\n-{xbox}\n", ""),
-    (
-      "<html>503 Service Unavailable</html>\n",
-      "download:1: expected a device identifier, a name and bindings\n",
-    ),
-  )
-  with_tool(() => {
-    write_file("download", download)
-    expect_refusal(each("download", "download fixes"), "{no_entries}{problems}{unusable}")
-  })
-}
-
-test "a download that's cut in an Android line doesn't replace the Linux entry" with scenarios {
-  with_tool(() => {
-    linux = "{xbox},Pad,a:b0,leftx:a0,lefty:a1~,platform:Linux,\n"
-    write_file("download", "{linux}{xbox},Android Pad,a:b1,leftx:a0")
-    expect_refusal("download fixes -p Linux", "{cut_short}{unusable}")
-  })
-}
-
-test "a base that has no entries and no line break is refused for the line break" with scenarios {
-  download = each("# Community li", " ", "\u{feff}")
-  with_tool(() => {
-    write_file("download", download)
-    expect_refusal("download fixes", "{cut_short}{unusable}")
-  })
-}
-
-test "the base itself needs an entry for the run's platform" with scenarios {
-  with_tool(() => {
-    write_file("download", "{xbox},Pad,a:b0,platform:Windows,\n")
-    write_file("own", "{generic},Handheld,a:b1,platform:Linux,\n")
-    expect_refusal(
-      "download own -p Linux",
-      """
-        download: the base has no entries for Linux
-        padlist: left out Windows (1 line)
-        {unusable}
-        """,
-    )
-  })
-}
-
-test "an unusable base is reported even if something else stops the build" with scenarios {
-  with_tool(() => {
-    write_file("download", "{xbox},Pad,a:b0\n{generic},Stick,lef")
-    expect run_command("build download") == refused("""
-      {cut_short}download:2: `lef` isn't a pair such as a:b0
-      {stopped_by_one}
-      """)
-
-    write_file("download", "{xbox},Pad,a:b0,platform:Windows,\n")
-    expect run_command("build download -p Linux") == refused("""
-      download: the base has no entries for Linux
-      padlist: --platform has to choose one of: Windows (1 line)
-
-      """)
-  })
-}
-
-test "corrections that remove every entry don't replace the last list" with scenarios {
-  with_tool(() => {
-    write_file("patch", "-{xbox}\n-{generic}\n")
-    expect_refusal("community patch", "padlist: the list to be written has no entries\n")
-  })
-}
-
-test "a later list may be empty or lack its last line break" with scenarios {
-  with_tool(() => {
-    write_file("empty", "")
-    write_file("patch", fixes.trim())
-    expect run_command("build community empty patch") == CommandResult { stdout: merged }
-  })
-}
-
-test "only a build refuses a base" with scenarios {
-  with_tool(() => {
-    write_file("empty", "")
-    nothing = CommandResult { exit_code: 1, stdout: "{xbox} receives no entry\n" }
-    expect run_command("check empty") == CommandResult {}
-    expect run_command("explain {xbox} empty empty") == nothing
-    expect run_command("translate {xbox} empty") == nothing
-
-    write_file("cut", fixes.trim())
-    for command in all_but_build {
-      ended = run_command("{command} cut")
-      expect (ended.exit_code, ended.stderr) == (0, "")
-    }
-  })
+  all_but_build, every_command, fixes, last_list, linux_pads, list_of, merged, refused,
+  stopped_by_one, with_tool,
 }
 
 test "a list is built for one platform" with scenarios {
@@ -211,12 +73,6 @@ test "a line that's skipped doesn't give the list its platform" with scenarios {
   })
 }
 
-const linux_pads = """
-  {older_xbox},Xbox,a:b0,back:b8,platform:Linux,
-  {generic},Generic,a:b2,platform:Linux,
-
-  """
-
 fn unknown_platform(place: Str, name: Str) -> Text {
   "{place}: `{name}` isn't a platform of the base or --platform, or Windows, Mac OS X, Linux, Android or iOS\n"
 }
@@ -273,62 +129,6 @@ test "a mistyped platform is reported even if it makes the lists name several" w
     choose = "padlist: --platform has to choose one of: Linux (2 lines), Linx (1 line)\n"
     expect run_command("build pads patch {each("", "--skip-invalid")}")
       == refused("{unknown_platform("patch:1", "Linx")}{choose}")
-  })
-}
-
-fn missing_comma(place: Str, text: Str) -> Text {
-  "{place}: `{text}` ends like a binding, so a comma may be missing\n"
-}
-
-test "a missing comma before a binding stops the build" with scenarios {
-  (line, text) = each(
-    ("{older_xbox},Pad a:b1,b:b0", "Pad a:b1"),
-    ("{older_xbox},Pada:b1,b:b0", "Pada:b1"),
-    ("+{older_xbox},type:xbox360 a:b1", "xbox360 a:b1"),
-    ("+{older_xbox},crc:81b9 a:b1", "81b9 a:b1"),
-  )
-  with_tool(() => {
-    write_file("pads", linux_pads)
-    write_file("patch", "{line}\n")
-    expect run_command("build pads patch")
-      == refused("{missing_comma("patch:1", text)}{stopped_by_one}")
-  })
-}
-
-test "a missing comma is found in every list, and other colons are allowed" with scenarios {
-  with_tool(() => {
-    switch = "{switch_pro},Switch Proa:b0,b:b1,platform:Linux,\n"
-    write_file("pads", linux_pads + switch)
-    write_file(
-      "patch",
-      """
-        +{older_xbox},type:xbox360 dpup:h0.1,b:b1
-        +vendor:045e,name:Stick lefty:-a1~
-        +{generic},name:Arcade: Stick b1,hint:USE_LABELS:=1
-
-        """,
-    )
-    expect run_command("build pads patch --skip-invalid") == CommandResult {
-      stdout: """
-        {older_xbox},Xbox,a:b0,back:b8,platform:Linux,
-        {generic},Arcade: Stick b1,a:b2,hint:USE_LABELS:=1,platform:Linux,
-
-        """,
-      stderr: [
-        missing_comma("pads:3", "Switch Proa:b0"),
-        missing_comma("patch:1", "xbox360 dpup:h0.1"),
-        missing_comma("patch:2", "Stick lefty:-a1~"),
-      ].join(""),
-    }
-  })
-}
-
-test "a missing comma after a correction's platform is reported as that" with scenarios {
-  with_tool(() => {
-    write_file("pads", linux_pads)
-    write_file("patch", "+{older_xbox},platform:Linux a:b1\n")
-    expect run_command("build pads patch -p Linux")
-      == refused("{missing_comma("patch:1", "Linux a:b1")}{stopped_by_one}")
   })
 }
 
@@ -562,31 +362,6 @@ test "a conflict gives its entry's identifier as the built list has it" with sce
       """
     expect run_command("check pads patch") == CommandResult { exit_code: 1, stdout: found }
     expect run_command("build pads patch -o out") == CommandResult { stderr: found }
-  })
-}
-
-test "a control character never reaches a built list" with scenarios {
-  control = each("\u{1b}", "\u{7f}", "\u{9b}")
-  with_tool(() => {
-    write_file("sly", "{xbox},Pad{control}2J,a:b0\n{generic},Stick,hint:{control}\n")
-    expect run_command("build fixes sly --skip-invalid") == CommandResult {
-      stdout: fixes,
-      stderr: "sly:1: the line has a control character\nsly:2: the line has a control character\n",
-    }
-
-    expect run_command("build fixes -p Linux{control}")
-      == refused("padlist: --platform: has to be one name, such as Linux (see --help)\n")
-  })
-}
-
-test "a name can't control the terminal through a report" with scenarios {
-  with_tool(() => {
-    write_file("sly", "{xbox},Pad\u{202e}2J,a:b0,b:b0\n")
-    expect run_command("check sly").stdout
-      == "sly:1: Pad\u{fffd}2J ({xbox}): a:b0 and b:b0 compete for one input\n"
-
-    write_file("sly", "{xbox},Pad,\u{202e}q:b0\n")
-    expect run_command("check sly --skip-invalid").stderr == "sly:1: `\u{fffd}q` isn't a control\n"
   })
 }
 
@@ -1015,15 +790,6 @@ test "--sort leaves the warnings in their order" with scenarios {
     write_file("patch", "+{xbox},x:b0\n")
     expect run_command("build pads patch --sort").stderr
       == "patch:1: Pad ({xbox}): a:b0 and x:b0 compete for one input\n{warning}"
-  })
-}
-
-test "--sort doesn't let a cut download through" with scenarios {
-  with_tool(() => {
-    write_file("download", list_of([switch_pro]) + "{xbox},Xbox,a:b0,b")
-    invalid = "download:2: `b` isn't a pair such as a:b0\n"
-    expect run_command("build download --sort") == refused("{cut_short}{invalid}{stopped_by_one}")
-    expect_refusal("download --sort", "{cut_short}{invalid}{unusable}")
   })
 }
 

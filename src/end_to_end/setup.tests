@@ -1,7 +1,7 @@
 // The tests in this folder run the real main on a simulated machine. This is what they share.
 import server/scenarios { CommandResult, read_file, run_command }
 import ../main
-import ./pads { generic, xbox }
+import ./pads { generic, older_xbox, xbox }
 
 pub const community = """
   # Community list
@@ -14,6 +14,12 @@ pub const community = """
 pub const fixes = "{xbox},Fixed Pad,a:b3,b:b1,\n"
 pub const merged = "{fixes}{generic},Stick,a:b2,dpup:-a1,dpdown:+a1,\n"
 pub const last_list = "last list\n"
+
+pub const linux_pads = """
+  {older_xbox},Xbox,a:b0,back:b8,platform:Linux,
+  {generic},Generic,a:b2,platform:Linux,
+
+  """
 
 // The machine starts with the files community, fixes and out.
 pub fn with_tool(scene: fn()) {
