@@ -4,132 +4,11 @@ import server/scenarios {
   write_file,
 }
 import ./end_to_end/pads {
-  checked_xbox, generic, handheld, latest_xbox, lookalike, moga, newer_xbox, older_wireless_xbox,
-  older_xbox, ps4, retro, sn30, switch_pro, twin, unlisted_xbox, wireless_pro, wireless_xbox, xbox,
-  xbox_in_older_form, xbox_one, xbox_series,
+  checked_xbox, generic, handheld, lookalike, newer_xbox, older_xbox, switch_pro, unlisted_xbox,
+  wireless_pro, wireless_xbox, xbox,
 }
 import ./end_to_end/setup {
-  all_but_build, every_command, fixes, last_list, linux_pads, list_of, merged, refused,
-  stopped_by_one, with_tool,
-}
-
-test "a list is built for one platform" with scenarios {
-  with_tool(() => {
-    write_file(
-      "all",
-      """
-        {xbox},Pad,a:b0,platform:Linux,
-        {xbox},Pad,a:b7,oops,platform:Mac OS X,
-        {generic},Stick,platform:linux,a:b2,
-
-        """,
-    )
-    write_file("patch", "+{xbox},b:b1\n-{generic},platform:Mac OS X\n")
-    expect run_command("build all patch -p LINUX") == CommandResult {
-      stdout: "{xbox},Pad,a:b0,b:b1,platform:Linux,\n{generic},Stick,a:b2,platform:Linux,\n",
-      stderr: "padlist: left out Mac OS X (2 lines)\n",
-    }
-
-    choose = "padlist: --platform has to choose one of: Linux (2 lines), Mac OS X (1 line)\n"
-    expect run_command("build all") == refused(choose)
-    expect run_command("build all -p Linx")
-      == refused("all: the base has no entries for Linx\n{choose}")
-    expect run_command("build fixes -p Linux,a:b0").exit_code == 2
-  })
-}
-
-test "a name in Latin-1 only matters on its own platform" with scenarios {
-  with_tool(() => {
-    windows = concat(["{generic},Man", [0xe9], "tte,a:b2,platform:Windows,\n"])
-    write_file("all", concat(["{xbox},Pad,a:b0,platform:Linux,\n", windows]))
-    expect run_command("build all -p Linux") == CommandResult {
-      stdout: "{xbox},Pad,a:b0,platform:Linux,\n",
-      stderr: "padlist: left out Windows (1 line)\n",
-    }
-
-    expect run_command("build all -p Windows") == refused("""
-      all: the base has no entries for Windows
-      padlist: left out Linux (1 line)
-      all:2: the line isn't UTF-8
-      {stopped_by_one}
-      """)
-  })
-}
-
-test "a line that names no platform is given the list's" with scenarios {
-  with_tool(() => {
-    write_file("linux", "{xbox},Pad,a:b0,platform:Linux,\n")
-    expected = CommandResult { stdout: "{xbox},Fixed Pad,a:b3,b:b1,platform:Linux,\n" }
-    expect run_command("build linux fixes") == expected
-    expect run_command("build fixes -p Linux") == expected
-  })
-}
-
-test "a line that's skipped doesn't give the list its platform" with scenarios {
-  with_tool(() => {
-    write_file("pasted", "{generic},Stick,q:b0,platform:Windows,\n")
-    expect run_command("build fixes pasted --skip-invalid")
-      == CommandResult { stdout: fixes, stderr: "pasted:1: `q` isn't a control\n" }
-  })
-}
-
-fn unknown_platform(place: Str, name: Str) -> Text {
-  "{place}: `{name}` isn't a platform of the base or --platform, or Windows, Mac OS X, Linux, Android or iOS\n"
-}
-
-test "a correction's mistyped platform stops every command" with scenarios {
-  command = each(every_command)
-  name = each("Linux # our kernel", "Linx")
-  with_tool(() => {
-    write_file("pads", linux_pads)
-    write_file("patch", "+{older_xbox},a:b5,platform:{name}\n")
-    expect run_command("{command} pads patch -p Linux")
-      == refused("{unknown_platform("patch:1", name)}{stopped_by_one}")
-    expect read_file("out") == last_list
-  })
-}
-
-test "a mistyped platform is skipped like any invalid line, and labels no entry" with scenarios {
-  (option, label) = each(("", ""), ("-p Linux", "platform:Linux,"))
-  with_tool(() => {
-    write_file("pads", "{older_xbox},Xbox,a:b0,back:b8,\n{generic},Generic,a:b2,\n")
-    write_file("patch", "+{generic},b:b1\n+{older_xbox},a:b5,platform:Linx\n")
-    expect run_command("build pads patch --skip-invalid {option}") == CommandResult {
-      stdout: "{older_xbox},Xbox,a:b0,back:b8,{label}\n{generic},Generic,a:b2,b:b1,{label}\n",
-      stderr: unknown_platform("patch:2", "Linx"),
-    }
-  })
-}
-
-test "a correction for a platform of the base, or a usual one, is left out" with scenarios {
-  with_tool(() => {
-    haiku = "{switch_pro},Switch Pro a:b0,b:b1,platform:Haiku,\n"
-    write_file("pads", linux_pads + haiku)
-    write_file(
-      "patch",
-      """
-        +{older_xbox},a:b5,platform:haiku
-        +{older_xbox},a:b6,platform:mac os x
-        -{generic},platform:Android
-        +{older_xbox},b:b1,platform:Linux
-
-        """,
-    )
-    expect run_command("build pads patch -p Linux") == CommandResult {
-      stdout: "{older_xbox},Xbox,a:b0,back:b8,b:b1,platform:Linux,\n{generic},Generic,a:b2,platform:Linux,\n",
-      stderr: "padlist: left out Haiku (2 lines), mac os x (1 line), Android (1 line)\n",
-    }
-  })
-}
-
-test "a mistyped platform is reported even if it makes the lists name several" with scenarios {
-  with_tool(() => {
-    write_file("pads", linux_pads)
-    write_file("patch", "+{older_xbox},a:b5,platform:Linx\n")
-    choose = "padlist: --platform has to choose one of: Linux (2 lines), Linx (1 line)\n"
-    expect run_command("build pads patch {each("", "--skip-invalid")}")
-      == refused("{unknown_platform("patch:1", "Linx")}{choose}")
-  })
+  all_but_build, every_command, last_list, merged, refused, stopped_by_one, with_tool,
 }
 
 const whole_sticks = "{xbox},Pad,a:b0,leftx:a0,lefty:a1~,platform:Linux,\n"
@@ -690,154 +569,6 @@ test "an invalid sample is reported, and the others are translated" with scenari
       stdout: "{xbox} receives Pad: an exact match\nb0=1 -> a=1\n",
       stderr: "samples:1: `b0=2` isn't a reading: b0=0 or 1, h0=0 to 15, a0=-32768 to 32767\n",
     }
-  })
-}
-
-test "--sort goes by vendor, on standard output and in a file" with scenarios {
-  with_tool(() => {
-    shuffled = list_of([sn30, switch_pro, xbox, ps4, generic])
-    sorted = list_of([generic, xbox, ps4, switch_pro, sn30])
-    write_file("pads", shuffled)
-    expect run_command("build pads") == CommandResult { stdout: shuffled }
-    expect run_command("build pads --sort") == CommandResult { stdout: sorted }
-    expect run_command("build pads --sort -o out") == CommandResult {}
-    expect read_file("out") == sorted
-    expect run_command("build out --sort") == CommandResult { stdout: sorted }
-  })
-}
-
-test "--sort then goes by product and bus, whatever the checksum" with scenarios {
-  with_tool(() => {
-    write_file("pads", list_of([xbox_series, xbox_one, older_wireless_xbox, checked_xbox]))
-    expect run_command("build --sort pads") == CommandResult {
-      stdout: list_of([checked_xbox, older_wireless_xbox, xbox_one, xbox_series]),
-    }
-  })
-}
-
-test "--sort puts the entries that have no vendor last, in text order" with scenarios {
-  with_tool(() => {
-    write_file("pads", list_of(["xinput", xbox_in_older_form.upper_ascii(), sn30, moga, xbox]))
-    expect run_command("build pads --sort")
-      == CommandResult { stdout: list_of([xbox, sn30, moga, xbox_in_older_form, "xinput"]) }
-
-    // It's the text in the built list that counts, with its checksum and in lower case. So these
-    // identifiers are written out.
-    write_file(
-      "pads",
-      """
-        B0000000616263640000000000000000,Shouted
-        a0000000616263640000000000000000,Quiet
-        05000000616263640000000000000000,Checked,crc:0001
-        05000000717273740000000000000000,Unchecked
-
-        """,
-    )
-    expect run_command("build pads --sort") == CommandResult {
-      stdout: """
-        05000000717273740000000000000000,Unchecked,
-        05000100616263640000000000000000,Checked,
-        a0000000616263640000000000000000,Quiet,
-        b0000000616263640000000000000000,Shouted,
-
-        """,
-    }
-  })
-}
-
-test "--sort comes after the corrections and the layout" with scenarios {
-  foreign = "{twin},Twin,a:b0,b:b1,platform:Windows,\n"
-  with_tool(() => {
-    write_file("pads", list_of([switch_pro]) + foreign + list_of([xbox, generic]))
-    write_file("patch", "{handheld},Handheld,a:b0,b:b1\n-vendor:0079\n+vendor:045e,guide:b8\n")
-    write_file("layout", "for all except vendor:057e\nswap a b\n")
-    expect run_command("build pads patch --layout layout -p Linux --sort") == CommandResult {
-      stdout: """
-        {handheld},Handheld,b:b0,a:b1,platform:Linux,
-        {xbox},Pad,b:b0,a:b1,guide:b8,platform:Linux,
-        {switch_pro},Pad,a:b0,b:b1,platform:Linux,
-
-        """,
-      stderr: "padlist: left out Windows (1 line)\n",
-    }
-  })
-}
-
-test "a device whose revision isn't listed receives the same entry from a sorted list"
-    with scenarios {
-  first = "{xbox},First,a:b0,b:b1,platform:Linux,\n"
-  with_tool(() => {
-    write_file("pads", first + list_of([newer_xbox, older_xbox]))
-    expect run_command("build pads --sort -o out") == CommandResult {}
-    expect read_file("out") == first + list_of([older_xbox, newer_xbox])
-    expect run_command("explain {latest_xbox} {each("pads", "out")}").stdout.lines()[0]
-      == "{latest_xbox} receives First: a match that ignores the revision"
-
-    // The first that's left after the corrections is the one that counts.
-    write_file("patch", "-{xbox}\n")
-    expect run_command("build pads patch --sort").stdout == list_of([newer_xbox, older_xbox])
-  })
-}
-
-test "--sort leaves the warnings in their order" with scenarios {
-  clashing = "{retro},Retro Pad,back:b8,guide:b8,platform:Linux,\n"
-  with_tool(() => {
-    write_file("pads", list_of([xbox]) + clashing + list_of([generic]))
-    sorted = list_of([generic]) + clashing + list_of([xbox])
-    warning = "pads:2: Retro Pad ({retro}): back:b8 and guide:b8 compete for one input\n"
-    expect run_command("build pads --sort") == CommandResult { stdout: sorted, stderr: warning }
-
-    write_file("patch", "+{xbox},x:b0\n")
-    expect run_command("build pads patch --sort").stderr
-      == "patch:1: Pad ({xbox}): a:b0 and x:b0 compete for one input\n{warning}"
-  })
-}
-
-test "one oddly spelled line doesn't respell the list, wherever it is" with scenarios {
-  odd = list_of([switch_pro]).replace("Linux", "LINUX")
-  usual = list_of([xbox, generic])
-  with_tool(() => {
-    write_file("pads", each(odd + usual, usual + odd))
-    expect run_command("build pads -p Linux --sort")
-      == CommandResult { stdout: list_of([generic, xbox, switch_pro]) }
-  })
-}
-
-test "of equally common spellings, the first in byte order is used" with scenarios {
-  quiet = list_of([generic]).replace("Linux", "linux")
-  usual = list_of([xbox])
-  with_tool(() => {
-    write_file("pads", each(quiet + usual, usual + quiet))
-    expect run_command("build pads --sort {each("", "-p Linux", "-p linux")}")
-      == CommandResult { stdout: list_of([generic, xbox]) }
-  })
-}
-
-test "a correction counts once for its spelling, and an invalid line not at all" with scenarios {
-  with_tool(() => {
-    write_file(
-      "pads",
-      """
-        {older_xbox},Old,a:b0,platform:linux,
-        {xbox},New,a:b0,platform:Linux,
-        {generic},Generic,a:q2,platform:linux,
-        {switch_pro},Switch Pro,a:b1,platform:Linux,
-
-        """,
-    )
-    write_file("patch", "+vendor:045e,b:b1,platform:linux\n")
-    expect run_command("show vendor:045e pads patch -p LINUX --skip-invalid") == CommandResult {
-      stdout: "{older_xbox},Old,a:b0,b:b1,platform:Linux,\n{xbox},New,a:b0,b:b1,platform:Linux,\n",
-      stderr: "pads:3: `q2` isn't an input such as b0, h0.1, a2, +a2 or a2~\n",
-    }
-  })
-}
-
-test "only a build takes --sort" with scenarios {
-  command = each(all_but_build)
-  with_tool(() => {
-    expect run_command("{command} community --sort")
-      == refused("padlist: unknown option --sort (see --help)\n")
   })
 }
 
