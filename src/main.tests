@@ -7,242 +7,7 @@ import ./end_to_end/pads {
   checked_xbox, generic, handheld, lookalike, newer_xbox, older_xbox, switch_pro, unlisted_xbox,
   wireless_pro, wireless_xbox, xbox,
 }
-import ./end_to_end/setup {
-  all_but_build, every_command, last_list, merged, refused, stopped_by_one, with_tool,
-}
-
-const whole_sticks = "{xbox},Pad,a:b0,leftx:a0,lefty:a1~,platform:Linux,\n"
-
-test "correcting half of a whole stick stops every command" with scenarios {
-  command = each(every_command)
-  with_tool(() => {
-    write_file("sticks", whole_sticks)
-    write_file("patch", "+{xbox},+leftx:b4\n")
-    expect run_command("{command} sticks patch") == refused("""
-      patch:1: `leftx:a0` binds the whole axis. Name both halves, or add `leftx:` to unbind it
-      {stopped_by_one}
-      """)
-    expect read_file("out") == last_list
-  })
-}
-
-test "no pair is applied from a skipped line that unbinds half of a whole stick" with scenarios {
-  with_tool(() => {
-    write_file("sticks", whole_sticks)
-    write_file("patch", "+{xbox},b:b1,-lefty:\n")
-    expect run_command("build sticks patch --skip-invalid") == CommandResult {
-      stdout: whole_sticks,
-      stderr: "patch:1: `lefty:a1~` binds the whole axis. Name both halves, or add `lefty:` to unbind it\n",
-    }
-  })
-}
-
-test "a line that names both halves or the whole axis can split a stick" with scenarios {
-  with_tool(() => {
-    write_file("sticks", whole_sticks)
-    write_file("patch", "+{xbox},+leftx:b4,-leftx:-a0\n+{xbox},+lefty:b5,lefty:\n+{xbox},-lefty:b6")
-    expect run_command("build sticks patch") == CommandResult {
-      stdout: "{xbox},Pad,a:b0,+leftx:b4,-leftx:-a0,+lefty:b5,-lefty:b6,platform:Linux,\n",
-    }
-  })
-}
-
-fn replaces(place: Str, earlier: Str) -> Text {
-  "{place}: replaces the entry from {earlier}, which has other conditions\n"
-}
-
-const two_sdks =
-  "{xbox},Pad,a:b0,sdk>=:29,platform:Android,\n{xbox},Pad,a:b1,sdk<=:28,platform:Android,\n"
-
-test "a line for another condition wins, with a warning in a build" with scenarios {
-  with_tool(() => {
-    write_file("sdks", two_sdks)
-    write_file("empty", "")
-    expect run_command("build sdks empty") == CommandResult {
-      stdout: "{xbox},Pad,a:b1,sdk<=:28,platform:Android,\n",
-      stderr: "sdks:2: replaces the entry from sdks:1, which has other conditions\n",
-    }
-
-    for command in all_but_build {
-      ended = run_command("{command} sdks")
-      expect (ended.exit_code, ended.stderr) == (0, "")
-    }
-  })
-}
-
-test "only a line with a condition warns, and only if the conditions differ" with scenarios {
-  (first, second, is_warned) = each(
-    ("a:b0", "hint:A", true),
-    ("hint:A", "hint:B", true),
-    ("sdk>=:29", "sdk<=:29", true),
-    ("hint:A,sdk>=:29", "hint:A", true),
-    ("hint:A,sdk>=:29,sdk<=:33", "sdk<=:33,sdk>=:29,a:b0,hint:A", false),
-    ("hint:A,type:xbox", "hint:A,face:abxy,sdk>=:", false),
-    ("a:b0", "hint:,type:xbox", false),
-    ("hint:A", "a:b0", false),
-  )
-  with_tool(() => {
-    write_file("list", "{xbox},First,{first}\n{xbox},Second,{second}\n")
-    expect run_command("build list").stderr
-      == if is_warned { replaces("list:2", "list:1") } else { "" }
-  })
-}
-
-test "warnings of conditions are in the lines' order, and name the last change" with scenarios {
-  with_tool(() => {
-    write_file(
-      "patch",
-      "{generic},Stick,hint:A\n+{xbox},b:b7\n{xbox},Pad,hint:A\n{generic},Stick,hint:B\n",
-    )
-    expect run_command("build community patch").stderr
-      == [
-        replaces("patch:1", "community:4"),
-        replaces("patch:3", "patch:2"),
-        replaces("patch:4", "patch:1"),
-      ].join("")
-  })
-}
-
-test "a warning of conditions is settled by how the device ends up" with scenarios {
-  (patch, is_settled) = each(
-    ("-{xbox}", true),
-    ("+{xbox},sdk<=:", true),
-    ("{xbox},Pad,a:b0", true),
-    ("+{xbox},sdk<=:33", false),
-    ("{xbox},Pad,a:b2,sdk<=:28", false),
-    ("-{xbox}\n{xbox},Pad,hint:A", false),
-  )
-  with_tool(() => {
-    write_file("sdks", "{two_sdks}{generic},Stick,hint:A\n")
-    write_file("patch", patch)
-    built = run_command("build sdks patch")
-    expect (built.exit_code, built.stderr)
-      == (0, if is_settled { "" } else { replaces("sdks:2", "sdks:1") })
-  })
-}
-
-test "a correction reaches each covered entry that exists at that point" with scenarios {
-  with_tool(() => {
-    write_file(
-      "pads",
-      """
-        {older_xbox},Old,lefty:a1,a:b0,platform:Linux,
-        {generic},Generic,a:b2,platform:Linux,
-        {checked_xbox},Checked,lefty:a1,a:b0,platform:Linux,
-        {wireless_xbox},Wireless,lefty:a1,a:b0,platform:Linux,
-
-        """,
-    )
-    write_file(
-      "patch",
-      """
-        +model:{unlisted_xbox},lefty:a1~
-        -vendor:0079
-        +{older_xbox},lefty:a4
-        {xbox},New,lefty:a1,a:b0
-
-        """,
-    )
-    expect run_command("build pads patch") == CommandResult {
-      stdout: """
-        {older_xbox},Old,a:b0,lefty:a4,platform:Linux,
-        {checked_xbox},Checked,a:b0,lefty:a1~,platform:Linux,
-        {wireless_xbox},Wireless,lefty:a1,a:b0,platform:Linux,
-        {xbox},New,lefty:a1,a:b0,platform:Linux,
-
-        """,
-    }
-  })
-}
-
-test "a skipped line that one covered entry refuses changes none of them" with scenarios {
-  with_tool(() => {
-    pads = """
-      {older_xbox},Old,a:b0,+leftx:+a0,-leftx:-a0,platform:Linux,
-      {xbox},New,a:b0,leftx:a0,platform:Linux,
-
-      """
-    write_file("pads", pads)
-    write_file("patch", "+model:{older_xbox},a:b5,+leftx:b4\n")
-    expect run_command("build pads patch --skip-invalid") == CommandResult {
-      stdout: pads,
-      stderr: "patch:1: {xbox}: `leftx:a0` binds the whole axis. Name both halves, or add `leftx:` to unbind it\n",
-    }
-  })
-}
-
-test "a selector's line is the last change of each entry that it covers" with scenarios {
-  with_tool(() => {
-    write_file(
-      "pads",
-      """
-        {older_xbox},Old,a:b0,back:b8,platform:Linux,
-        {xbox},New,a:b0,back:b6,platform:Linux,
-        {generic},Generic,a:b0,back:b8,platform:Linux,
-
-        """,
-    )
-    write_file("patch", "+vendor:045e,guide:b8\n+vendor:5e04,guide:\n")
-    expect run_command("check pads patch --skip-invalid") == CommandResult {
-      exit_code: 1,
-      stdout: "patch:1: Old ({older_xbox}): back:b8 and guide:b8 compete for one input\n",
-      stderr: "patch:2: vendor:5e04 has no entry to amend\n",
-    }
-
-    write_file("patch", "+vendor:045e,b:b1\n{xbox},New,hint:A\n")
-    expect run_command("build pads patch").stderr == replaces("patch:2", "patch:1")
-
-    // The second removal doesn't cover the entry that's already gone.
-    write_file("patch", "-{older_xbox}\n-model:{older_xbox}\n")
-    expect run_command("explain {xbox} pads patch").stdout == """
-      {xbox} receives no entry
-      not {older_xbox}: removed at patch:1
-      not {xbox}: removed at patch:2
-
-      """
-  })
-}
-
-test "conflicts fail a check, and are warnings in a build" with scenarios {
-  with_tool(() => {
-    expect run_command("check community") == CommandResult {}
-
-    write_file("patch", "# Add a stick\n+{generic},lefty:a1~\n")
-    found = """
-      patch:2: Stick ({generic}): dpup:-a1 and lefty:a1~ compete for one input
-      patch:2: Stick ({generic}): dpdown:+a1 and lefty:a1~ compete for one input
-
-      """
-    expect run_command("check community patch") == CommandResult { exit_code: 1, stdout: found }
-    expect run_command("build community patch -o out") == CommandResult { stderr: found }
-
-    write_file("cure", "+{generic},dpup:h0.1,dpdown:h0.4\n")
-    expect run_command("check community patch cure") == CommandResult {}
-  })
-}
-
-test "a conflict gives its entry's identifier as the built list has it" with scenarios {
-  with_tool(() => {
-    write_file(
-      "pads",
-      """
-        {older_xbox.upper_ascii()},Xbox,a:b0,back:b8,platform:Linux,
-        {xbox},Xbox,a:b0,back:b8,crc:81b9,platform:Linux,
-        xinput,XInput,a:b0,b:b0,platform:Linux,
-
-        """,
-    )
-    write_file("patch", "+vendor:045e,guide:b8\n")
-    found = """
-      patch:1: Xbox ({older_xbox}): back:b8 and guide:b8 compete for one input
-      patch:1: Xbox ({checked_xbox}): back:b8 and guide:b8 compete for one input
-      pads:3: XInput (xinput): a:b0 and b:b0 compete for one input
-
-      """
-    expect run_command("check pads patch") == CommandResult { exit_code: 1, stdout: found }
-    expect run_command("build pads patch -o out") == CommandResult { stderr: found }
-  })
-}
+import ./end_to_end/setup { every_command, last_list, merged, refused, stopped_by_one, with_tool }
 
 test "the layout comes after the corrections, and --swap after the layout" with scenarios {
   with_tool(() => {

@@ -39,3 +39,8 @@ pub const every_command: List<Text> = ["build", "build -o out"] + all_but_build
 pub const stopped_by_one = "padlist: stopped by 1 invalid line (see --skip-invalid)\n"
 
 pub fn refused(stderr: Str) -> CommandResult { CommandResult { exit_code: 2, stderr } }
+
+// The warning of conditions.
+pub fn replaces(place: Str, earlier: Str) -> Text {
+  "{place}: replaces the entry from {earlier}, which has other conditions\n"
+}
