@@ -1,6 +1,6 @@
 // Bindings that compete for one input.
 import server/scenarios { CommandResult, run_command, write_file }
-import ./pads { checked_xbox, generic, older_xbox, xbox }
+import ./pads { checked_xbox, generic, older_xbox, retro, xbox }
 import ./setup { with_tool }
 
 test "conflicts fail a check, and are warnings in a build" with scenarios {
@@ -41,5 +41,22 @@ test "a conflict gives its entry's identifier as the built list has it" with sce
       """
     expect run_command("check pads patch") == CommandResult { exit_code: 1, stdout: found }
     expect run_command("build pads patch -o out") == CommandResult { stderr: found }
+  })
+}
+
+test "a diagonal and half an axis can compete, and controls are named as swapped" with scenarios {
+  with_tool(() => {
+    write_file(
+      "pads",
+      "{retro},Retro,dpup:-a1,dpdown:+a1~,a:h0.1,b:h0.4,x:h0.3,leftx:a0,lefttrigger:+a0,\n",
+    )
+    expect run_command("check pads --swap a=y") == CommandResult {
+      exit_code: 1,
+      stdout: """
+        pads:1: Retro ({retro}): y:h0.1 and x:h0.3 compete for one input
+        pads:1: Retro ({retro}): leftx:a0 and lefttrigger:+a0 compete for one input
+
+        """,
+    }
   })
 }

@@ -1,6 +1,8 @@
 // Swaps, and the `for` lines that aim them.
 import server/scenarios { CommandResult, read_file, run_command, write_file }
-import ./pads { generic, handheld, older_xbox, switch_pro, unlisted_xbox, wireless_xbox, xbox }
+import ./pads {
+  generic, handheld, older_xbox, retro, switch_pro, unlisted_xbox, wireless_xbox, xbox,
+}
 import ./setup { every_command, last_list, merged, refused, stopped_by_one, with_tool }
 
 test "the layout comes after the corrections, and --swap after the layout" with scenarios {
@@ -114,6 +116,19 @@ test "the same swap twice restores the list, in one run or in two" with scenario
     expect run_command("build community fixes --swap a=b -o out") == CommandResult {}
     expect read_file("out") != merged
     expect run_command("build out --swap a=b").stdout == merged
+  })
+}
+
+test "a second build undoes swaps of sticks, halves and repeated controls" with scenarios {
+  pads = """
+    {xbox},Xbox,a:b0,b:b1,leftx:a0,rightx:a3~,platform:Linux,
+    {retro},Retro,a:b2,a:h0.1,+leftx:b4,-leftx:b5,platform:Linux,
+
+    """
+  with_tool(() => {
+    write_file("pads", pads)
+    expect run_command("build pads --swap a=b --swap leftx=rightx -o out") == CommandResult {}
+    expect run_command("build out --swap b=a --swap leftx=rightx") == CommandResult { stdout: pads }
   })
 }
 

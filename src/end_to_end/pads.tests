@@ -5,6 +5,8 @@ pub const xbox = "030000005e0400008e02000014010000"
 pub const older_xbox = "030000005e0400008e02000010010000"
 pub const newer_xbox = "030000005e0400008e02000020010000"
 pub const checked_xbox = "0300b9815e0400008e02000014010000"
+pub const older_checked_xbox = "0300b9815e0400008e02000010010000"
+pub const renamed_xbox = "030034125e0400008e02000014010000"
 
 // So are these, whose revisions no list has.
 pub const unlisted_xbox = "030000005e0400008e02000015010000"

@@ -1,7 +1,8 @@
 // What `explain`, `show` and `translate` print.
 import server/scenarios { CommandResult, run_command, write_file }
 import ./pads {
-  checked_xbox, generic, lookalike, newer_xbox, older_xbox, switch_pro, wireless_pro, xbox,
+  checked_xbox, generic, lookalike, newer_xbox, older_checked_xbox, older_xbox, renamed_xbox,
+  switch_pro, unlisted_xbox, wireless_pro, xbox,
 }
 import ./setup { refused, with_tool }
 
@@ -50,6 +51,33 @@ test "an entry that comes back is added again, and other models' removals aren't
         {xbox},Fixed Pad,a:b3,b:b1,
 
       """
+  })
+}
+
+test "an explanation says which checksums lost, and which were removed" with scenarios {
+  with_tool(() => {
+    write_file(
+      "pads",
+      """
+        {older_checked_xbox},Checked Old,a:b2,
+        {xbox},Plain New,a:b0,
+        {xbox},Other Name,a:b3,crc:1234,
+        {checked_xbox},Exact,a:b4,
+
+        """,
+    )
+    write_file("patch", "-{xbox},crc:81b9\n")
+    expect run_command("explain {checked_xbox} pads patch") == CommandResult {
+      stdout: """
+        {checked_xbox} receives Plain New: the same revision, for any checksum
+          added at pads:2
+          {xbox},Plain New,a:b0,
+        not {older_checked_xbox} (Checked Old, pads:1): only a match that ignores the revision
+        not {renamed_xbox} (Other Name, pads:3): only for a device with its checksum
+        not {checked_xbox}: removed at patch:1
+
+        """,
+    }
   })
 }
 
@@ -128,6 +156,26 @@ test "samples are translated by the entry that the device receives" with scenari
   })
 }
 
+const every_kind_of_input = "{xbox},Xbox,a:b0,b:b1,dpup:h0.1,dpright:h0.2,leftx:a0,lefty:a1~,lefttrigger:a2,x:+a3,y:-a3,platform:Linux,\n"
+
+test "each kind of input is translated, by another revision's entry too" with scenarios {
+  with_tool(() => {
+    write_file("pads", every_kind_of_input)
+    input = "b0=1 h0=3\na0=-32768 a1=-32768\n# centered\na0=0 a1=0\na2=0 a3=16384\na3=16383\n"
+    expect run_command("translate {unlisted_xbox} pads --swap a=b", input: input) == CommandResult {
+      stdout: """
+        {unlisted_xbox} receives Xbox: a match that ignores the revision
+        b0=1 h0=3 -> b=1 dpup=1 dpright=1
+        a0=-32768 a1=-32768 -> leftx=-32768 lefty=32767
+        a0=0 a1=0 -> at rest
+        a2=0 a3=16384 -> x=1 lefttrigger=16383
+        a3=16383 -> at rest
+
+        """,
+    }
+  })
+}
+
 test "an invalid sample is reported, and the others are translated" with scenarios {
   with_tool(() => {
     write_file("samples", "b0=2\nb0=1\n")
@@ -135,6 +183,18 @@ test "an invalid sample is reported, and the others are translated" with scenari
       exit_code: 2,
       stdout: "{xbox} receives Pad: an exact match\nb0=1 -> a=1\n",
       stderr: "samples:1: `b0=2` isn't a reading: b0=0 or 1, h0=0 to 15, a0=-32768 to 32767\n",
+    }
+  })
+}
+
+test "the samples on both sides of an invalid one are translated" with scenarios {
+  with_tool(() => {
+    write_file("pads", every_kind_of_input)
+    write_file("samples", "b1=1\nb0=2\na1=12000\n")
+    expect run_command("translate {xbox} pads --samples samples") == CommandResult {
+      exit_code: 2,
+      stdout: "{xbox} receives Xbox: an exact match\nb1=1 -> b=1\na1=12000 -> lefty=-12000\n",
+      stderr: "samples:2: `b0=2` isn't a reading: b0=0 or 1, h0=0 to 15, a0=-32768 to 32767\n",
     }
   })
 }

@@ -1,5 +1,5 @@
 // The tests in this folder run the real main on a simulated machine. This is what they share.
-import server/scenarios { CommandResult, read_file, run_command }
+import server/scenarios { CommandResult }
 import ../main
 import ./pads { generic, older_xbox, xbox }
 
