@@ -321,7 +321,7 @@ fn Catalog.add_line(edit self, line: [u8], place: Place) {
   }
 
   bytes = sources.content(line) else return
-  names = platforms.named_in(bytes)
+  names = platforms.names_in_content(bytes)
   @scope.refuse_unknown(names)
   if not @scope.includes(names) { return }
   @apply(Change.parse(sources.decode(bytes)), place)
@@ -350,15 +350,15 @@ pub fn merge(
 
   claim result.1.is_empty() or has_an_invalid_line(lists, scope)
 
-  // A line is never just left out, unless its platform is a real one.
+  // A line is never just left out, unless its platform is a known one.
   claim every n, list in lists {
     every index, line in list.lines {
-      if layering.has_a_doubtful_platform(line, lists[0], platform) {
+      if layering.has_an_unknown_platform(line, lists[0], platform) {
         is_reported(list, index, result.1)
       }
     }
   } by {
-    layering.a_doubtful_platform_is_invalid(lists, platform, scope, n, index)
+    layering.an_unknown_platform_is_invalid(lists, platform, scope, n, index)
   }
 
   var catalog = Catalog { scope: Scope(lists, platform), layout }, problems = List<Problem>()

@@ -2,7 +2,7 @@
 import ./changes { Change }
 import ./devices { Device }
 import ./entries { Amendment, Entry, splits_a_stick }
-import ./platforms { Scope, named_in }
+import ./platforms { Scope, names_in_content }
 import ./selectors { Selector }
 import ./sources { Problem, Source }
 
@@ -10,7 +10,7 @@ import ./sources { Problem, Source }
 pub spec fn change_in(line: [u8], scope: Scope) -> Change? {
   opaque
   bytes = try (sources.content(line) catch _ { none })
-  names = named_in(bytes)
+  names = names_in_content(bytes)
   if not scope.knows_all(names) or not scope.includes(names) { return none }
   Change.parse(sources.decode(bytes)) catch _ { none }
 }
@@ -89,7 +89,7 @@ pub spec fn base_has_an_entry(lists: [Source], scope: Scope) -> Bool {
 pub spec fn is_unreadable(line: [u8], scope: Scope) -> Bool {
   opaque
   bytes = (sources.content(line) catch _ { return true }) else return false
-  names = named_in(bytes)
+  names = names_in_content(bytes)
   if not scope.knows_all(names) { return true }
   if not scope.includes(names) { return false }
   text = sources.decode(bytes) catch _ { return true }
@@ -116,13 +116,12 @@ pub spec fn is_reported(list: Source, index: Int, problems: [Problem]) -> Bool {
   }
 }
 
-// Nothing shows that the line's platform is a real one, so the line may have been meant for this
-// run.
-pub spec fn has_a_doubtful_platform(line: [u8], base: Source, wanted: Text?) -> Bool {
-  any name in platforms.platforms_of(line) { not platforms.is_real(name, base, wanted) }
+// Its platform may be mistyped, so the line may have been meant for this run.
+pub spec fn has_an_unknown_platform(line: [u8], base: Source, wanted: Text?) -> Bool {
+  any name in platforms.specified_names_in_line(line) { not platforms.is_known(name, base, wanted) }
 }
 
-pub proof fn a_doubtful_platform_is_invalid(
+pub proof fn an_unknown_platform_is_invalid(
   lists: [Source],
   wanted: Text?,
   scope: Scope,
@@ -131,10 +130,10 @@ pub proof fn a_doubtful_platform_is_invalid(
 ) {
   require 0 <= n < lists.size, 0 <= index < lists[n].lines.size
   require every name: Text {
-    scope.knows(name) == platforms.is_real(name, lists[0], wanted)
+    scope.knows(name) == platforms.is_known(name, lists[0], wanted)
   }
 
-  claim if has_a_doubtful_platform(lists[n].lines[index], lists[0], wanted) {
+  claim if has_an_unknown_platform(lists[n].lines[index], lists[0], wanted) {
     is_invalid(lists[..n], lists[n].lines, index, scope)
   }
 }

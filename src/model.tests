@@ -601,7 +601,7 @@ table Name     | text: Str            | key: Str   | is_usual: Bool {
 
 fn platform_pairs(names: [Name]) -> Text { names.map(name => "platform:{name.text},").join("") }
 
-test "a correction is applied or reported, unless it's for another real platform" (
+test "a correction is applied or reported, unless it's for another known platform" (
   in_base: List<Name>,
   in_fixes: List<(Name, Name?)>,
   wanted: Name,
@@ -617,15 +617,15 @@ test "a correction is applied or reported, unless it's for another real platform
   for index, (first, second) in in_fixes {
     names: List<Name> = if second is some(name) { [first, name] } else { [first] }
     fixes.add("+{ids[index]},a:b0,{platform_pairs(names)}\n")
-    are_real = names.all(name => {
+    are_known = names.all(name => {
       name.is_usual or (in_base + [wanted]).any(other => other.key == name.key)
     })
 
     is_own = names.any(name => name.key == wanted.key)
     is_applied = is_own and names.size == 1
     built.add("{ids[index]},Pad,{if is_applied { "a:b0," } else { "" }}\n")
-    if not are_real or (is_own and not is_applied) { reported.push("fixes:{index + 1}:") }
-    if are_real {
+    if not are_known or (is_own and not is_applied) { reported.push("fixes:{index + 1}:") }
+    if are_known {
       left_out += Set.of(names.map(name => name.key)).count(key => key != wanted.key)
     }
   }

@@ -15,8 +15,9 @@ fn is_one_name(text: Str) -> Bool {
     and not bindings.ends_like_a_binding(text)
 }
 
-// This doesn't decode or parse the rest, since a mistake for another platform doesn't matter.
-pub fn named_in(line: [u8]) -> List<Text> {
+// The platforms that are named in what `sources.content` gives for a line. This doesn't decode or
+// parse the rest, since a mistake for another platform doesn't matter.
+pub fn names_in_content(line: [u8]) -> List<Text> {
   var names = List<Text>()
 
   // The pair is usually a line's last, and the fields before it needn't be taken apart.
@@ -32,10 +33,19 @@ pub fn named_in(line: [u8]) -> List<Text> {
   names
 }
 
-// A comment names none, and nor does a line that has a control character.
-pub spec fn platforms_of(line: [u8]) -> [Text] {
+// The same for a line as it is in its file. The merge reports a line that can't be read.
+fn names_in_line(line: [u8]) -> List<Text> {
+  claim result == specified_names_in_line(line)
+
   bytes = (sources.content(line) catch _ { none }) else return []
-  named_in(bytes)
+  names_in_content(bytes)
+}
+
+// What `names_in_line` has to give. A comment names none, and nor does a line that has a control
+// character.
+pub spec fn specified_names_in_line(line: [u8]) -> [Text] {
+  bytes = (sources.content(line) catch _ { none }) else return []
+  names_in_content(bytes)
 }
 
 spec fn has_key(names: [Text], key: Text) -> Bool {
@@ -43,34 +53,26 @@ spec fn has_key(names: [Text], key: Text) -> Bool {
 }
 
 // It's the one that was asked for, one that the base names or one of the five usual ones.
-pub spec fn is_real(name: Str, base: Source, wanted: Text?) -> Bool {
+pub spec fn is_known(name: Str, base: Source, wanted: Text?) -> Bool {
   key = name.lower_ascii()
   key is "windows" | "mac os x" | "linux" | "android" | "ios"
     or (wanted is some(given) and given.lower_ascii() == key)
-    or any line in base.lines { has_key(platforms_of(line), key) }
-}
-
-// The platforms that a line names. The merge reports a line that can't be read.
-fn names_of(line: [u8]) -> List<Text> {
-  claim result == platforms_of(line)
-
-  bytes = (sources.content(line) catch _ { none }) else return []
-  named_in(bytes)
+    or any line in base.lines { has_key(specified_names_in_line(line), key) }
 }
 
 // The platforms that these lines name, in lower case.
 fn keys_in(lines: [List<u8>]) -> Set<Text> {
   claim every key: Text {
-    result.has(key) == any line in lines { has_key(platforms_of(line), key) }
+    result.has(key) == any line in lines { has_key(specified_names_in_line(line), key) }
   }
 
   var keys = Set<Text>()
   for at, line in lines {
     invariant every key: Text {
-      keys.has(key) == any done in lines[..at] { has_key(platforms_of(done), key) }
+      keys.has(key) == any done in lines[..at] { has_key(specified_names_in_line(done), key) }
     }
 
-    keys.extend(names_of(line).map(name => name.lower_ascii()))
+    keys.extend(names_in_line(line).map(name => name.lower_ascii()))
   }
 
   keys
@@ -87,7 +89,7 @@ pub type Scope {
 pub fn Scope.new(lists: [Source], wanted: Text?) -> Scope {
   claim result.wanted == wanted
   claim if lists.first() is some(base) {
-    every name: Text { result.knows(name) == is_real(name, base, wanted) }
+    every name: Text { result.knows(name) == is_known(name, base, wanted) }
   }
 
   var known = if lists.first() is some(base) { keys_in(base.lines) } else { Set<Text>() }
@@ -121,7 +123,7 @@ pub fn Scope.problems(self, lists: [Source]) -> List<Problem> {
   var problems = List<Problem>()
   for list in lists {
     for index, line in list.lines {
-      @refuse_unknown(names_of(line)) catch e {
+      @refuse_unknown(names_in_line(line)) catch e {
         problems.push(Problem { place: list.place(index), reason: e.reason })
       }
     }
@@ -153,7 +155,7 @@ fn tally(lists: [Source], is_counted: fn([Text]) -> Bool) -> List<Tally> {
   var tallies = Map<Text, Tally>()
   for list in lists {
     for line in list.lines {
-      names = names_of(line)
+      names = names_in_line(line)
       if not is_counted(names) { continue }
       var counted = Set<Text>()
       for name in names {

@@ -1,6 +1,6 @@
 // Whether the line, as the base's only one, is for this platform.
 fn is_for(line: [u8], platform: Str) -> Bool {
-  Scope([Source { name: "base", lines: [line] }], platform).includes(named_in(line))
+  Scope([Source { name: "base", lines: [line] }], platform).includes(names_in_content(line))
 }
 
 test "a line is for the platform that it names, or for all if it names none" {
