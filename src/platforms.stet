@@ -78,6 +78,10 @@ fn keys_in(lines: [List<u8>]) -> Set<Text> {
   keys
 }
 
+const usual: List<Text> = ["Windows", "Mac OS X", "Linux", "Android", "iOS"]
+const usual_keys: List<Text> = usual.map(name => name.lower_ascii())
+const usual_in_words: Text = "{usual[..usual.size - 1].join(", ")} or {usual[usual.size - 1]}"
+
 // Which platform a run is for, and which others its lines may name.
 pub type Scope {
   pub readonly wanted: Text?,
@@ -93,7 +97,7 @@ pub fn Scope.new(lists: [Source], wanted: Text?) -> Scope {
   }
 
   var known = if lists.first() is some(base) { keys_in(base.lines) } else { Set<Text>() }
-  known.extend(["windows", "mac os x", "linux", "android", "ios"])
+  known.extend(usual_keys)
   if wanted is some(name) { known.add(name.lower_ascii()) }
   Scope { wanted, known }
 }
@@ -108,8 +112,9 @@ pub fn Scope.refuse_unknown(self, names: [Text]) {
 
   name = names.first_where(each => not @knows(each)) else return
   bindings.refuse_swallowed_binding(name)  // That reason says more.
-  usual = "Windows, Mac OS X, Linux, Android or iOS"
-  fail Invalid { reason: "`{name}` isn't a platform of the base or --platform, or {usual}" }
+  fail Invalid {
+    reason: "`{name}` isn't a platform of the base or --platform, or {usual_in_words}",
+  }
 }
 
 // Whether a line that names these platforms is for this run.
