@@ -100,10 +100,12 @@ pub fn ends_like_a_binding(text: Str) -> Bool {
   text.cut_last(':').1 is some(end) and Input.parse(end) is not none
 }
 
+pub fn missing_comma(text: Str) -> Text {
+  "`{text}` ends like a binding, so a comma may be missing"
+}
+
 pub fn refuse_swallowed_binding(text: Str) {
-  if ends_like_a_binding(text) {
-    fail Invalid { reason: "`{text}` ends like a binding, so a comma may be missing" }
-  }
+  if ends_like_a_binding(text) { fail Invalid { reason: missing_comma(text) } }
 }
 
 pub Target is Shown {

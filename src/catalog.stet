@@ -8,7 +8,7 @@ import ./layering {
   is_invalid, is_reported, is_unreadable,
 }
 import ./matching { Match, suits }
-import ./platforms { Scope }
+import ./platforms { Scope, Unknown }
 import ./selectors { Selector }
 import ./sources { Invalid, Place, Problem, Source }
 
@@ -395,7 +395,16 @@ pub fn merge(
       }
 
       place = list.place(index)
-      catalog.add_line(line, place) catch e { problems.push(Problem { place, reason: e.reason }) }
+      catalog.add_line(line, place) catch e {
+        problems.push(match e {
+          Invalid(invalid) => Problem { place, reason: invalid.reason }
+          Unknown(unknown) => Problem {
+            place,
+            reason: unknown.reason(),
+            has_unknown_platform: true,
+          }
+        })
+      }
     }
 
     if n == 0 { catalog.end_base() }

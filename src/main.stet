@@ -86,9 +86,10 @@ fn read_source(path: Path?) -> Source {
 
 fn listed(tallies: [Tally]) -> Text { tallies.map(tally => "{tally}").join(", ") }
 
-fn check_platforms(lists: [Source], scope: Scope) {
+fn check_platforms(lists: [Source], scope: Scope, problems: [Problem]) {
   left_out = scope.left_out(lists) catch e {
-    warn_of(scope.problems(lists))  // A mistyped platform may be the cause.
+    // A mistyped platform may be the cause.
+    warn_of(problems.filter(problem => problem.has_unknown_platform))
     fail Failure.bad_input("--platform has to choose one of: {listed(e.platforms)}")
   }
 
@@ -145,7 +146,7 @@ fn load(options: Options, lists: Lists, needs_base: Bool = false) -> Catalog {
   flaw = if needs_base { flaw_in_base(layers[0], catalog) } else { none }
   if flaw is some(message) { warn(message) }
 
-  check_platforms(layers, catalog.scope)
+  check_platforms(layers, catalog.scope, problems)
   warn_of(problems)
   layout_problems = catalog.layout_problems()
   warn_of(layout_problems)

@@ -1,7 +1,7 @@
 // A list can cover several platforms, which number a device's inputs differently. Each run is for
 // one of them. A line that names no platform is for all.
 import ./bindings
-import ./sources { Invalid, Problem, Source }
+import ./sources { Source }
 
 pub type Platform = Text where is_one_name(it), "has to be one name, such as Linux"
 
@@ -106,35 +106,28 @@ pub fn Scope.knows(self, name: Str) -> Bool { @known.has(name.lower_ascii()) }
 
 pub fn Scope.knows_all(self, names: [Text]) -> Bool { names.all(name => @knows(name)) }
 
-// An unknown platform is probably mistyped, so a line that names one is invalid.
+// A platform that the scope doesn't know. It's probably mistyped, so its line is invalid.
+pub data Unknown { name: Text }
+
+// The likeliest cause.
+pub fn Unknown.reason(self) -> Text {
+  if bindings.ends_like_a_binding(@name) {
+    bindings.missing_comma(@name)
+  } else {
+    "`{@name}` isn't a platform of the base or --platform, or {usual_in_words}"
+  }
+}
+
 pub fn Scope.refuse_unknown(self, names: [Text]) {
   claim succeeds == @knows_all(names)
 
-  name = names.first_where(each => not @knows(each)) else return
-  bindings.refuse_swallowed_binding(name)  // That reason says more.
-  fail Invalid {
-    reason: "`{name}` isn't a platform of the base or --platform, or {usual_in_words}",
-  }
+  if names.first_where(each => not @knows(each)) is some(name) { fail Unknown { name } }
 }
 
 // Whether a line that names these platforms is for this run.
 pub fn Scope.includes(self, names: [Text]) -> Bool {
   wanted = @wanted else return true
   names.is_empty() or names.any(name => name.equals_no_case_ascii(wanted))
-}
-
-// The lines that name an unknown platform.
-pub fn Scope.problems(self, lists: [Source]) -> List<Problem> {
-  var problems = List<Problem>()
-  for list in lists {
-    for index, line in list.lines {
-      @refuse_unknown(names_in_line(line)) catch e {
-        problems.push(Problem { place: list.place(index), reason: e.reason })
-      }
-    }
-  }
-
-  problems
 }
 
 // The spelling that has the most lines. Of equally common ones, it's the first in byte order.

@@ -18,7 +18,7 @@ pub fn Source.place(self, index: Int) -> Place { Place { file: @name, line_numbe
 // Why a line can't be used.
 pub data Invalid { reason: Text }
 
-pub data Problem { place: Place, reason: Text }
+pub data Problem { place: Place, reason: Text, has_unknown_platform: Bool = false }
 
 pub Problem is Shown {
   fn text(self) -> Text { "{@place}: {@reason}" }
