@@ -87,13 +87,15 @@ fn read_source(path: Path?) -> Source {
 fn listed(tallies: [Tally]) -> Text { tallies.map(tally => "{tally}").join(", ") }
 
 fn check_platforms(lists: [Source], scope: Scope, problems: [Problem]) {
-  left_out = scope.left_out(lists) catch e {
+  candidates = scope.candidates(lists)
+  if scope.is_unclear(candidates) {
     // A mistyped platform may be the cause.
     warn_of(problems.filter(problem => problem.has_unknown_platform))
-    fail Failure.bad_input("--platform has to choose one of: {listed(e.platforms)}")
+    fail Failure.bad_input("--platform has to choose one of: {listed(candidates)}")
   }
 
   // This is how a mistyped platform in the base gets noticed.
+  left_out = scope.left_out(candidates)
   if not left_out.is_empty() { warn("padlist: left out {listed(left_out)}") }
 }
 

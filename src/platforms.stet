@@ -167,20 +167,22 @@ fn tally(lists: [Source], is_counted: fn([Text]) -> Bool) -> List<Tally> {
   tallies.values()
 }
 
-// The lists name several platforms, or only others than the one that was asked for.
-pub data Unclear { platforms: List<Tally> }
+// The platforms that the run has to choose among. Once one is asked for, a line that names an
+// unknown platform is only invalid, and isn't another platform's.
+pub fn Scope.candidates(self, lists: [Source]) -> List<Tally> {
+  tally(lists, names => @wanted is none or @knows_all(names))
+}
 
-// If no platform is asked for, the lists may only name one, and so nothing is left out.
-pub fn Scope.left_out(self, lists: [Source]) -> List<Tally> {
-  name = @wanted else {
-    platforms = tally(lists, _ => true)
-    if platforms.size > 1 { fail Unclear { platforms } }
-    return []
-  }
+fn Scope.leaves_out(self, candidate: Tally) -> Bool {
+  @wanted is some(name) and not candidate.name.equals_no_case_ascii(name)
+}
 
-  // A line that names an unknown platform is invalid, and not another platform's.
-  platforms = tally(lists, names => @knows_all(names))
-  others = platforms.filter(each => not each.name.equals_no_case_ascii(name))
-  if not others.is_empty() and others.size == platforms.size { fail Unclear { platforms } }
-  others
+pub fn Scope.left_out(self, candidates: [Tally]) -> List<Tally> {
+  candidates.filter(candidate => @leaves_out(candidate))
+}
+
+// The lists name several platforms and none was asked for, or they name only others than that one.
+pub fn Scope.is_unclear(self, candidates: [Tally]) -> Bool {
+  if @wanted is none { return candidates.size > 1 }
+  not candidates.is_empty() and candidates.all(candidate => @leaves_out(candidate))
 }
