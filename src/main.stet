@@ -6,10 +6,11 @@ import system
 import ./catalog { Catalog, merge }
 import ./conflicts
 import ./devices { Device }
+import ./findings { Findings, invalid_layout }
 import ./layering { base_has_an_entry }
 import ./layouts { Section, Swap }
 import ./ordering
-import ./platforms { Platform, Scope, Tally }
+import ./platforms { Platform, Scope }
 import ./reports
 import ./samples
 import ./selectors { Selector }
@@ -84,23 +85,6 @@ fn read_source(path: Path?) -> Source {
   }
 }
 
-fn listed(tallies: [Tally]) -> Text { tallies.map(tally => "{tally}").join(", ") }
-
-fn check_platforms(lists: [Source], scope: Scope, problems: [Problem]) {
-  candidates = scope.candidates(lists)
-  if scope.is_unclear(candidates) {
-    // A mistyped platform may be the cause.
-    warn_of(problems.filter(problem => problem.has_unknown_platform))
-    fail Failure.bad_input("--platform has to choose one of: {listed(candidates)}")
-  }
-
-  // This is how a mistyped platform in the base gets noticed.
-  left_out = scope.left_out(candidates)
-  if not left_out.is_empty() { warn("padlist: left out {listed(left_out)}") }
-}
-
-const invalid_layout = "stopped by an invalid layout"
-
 // An invalid line here could affect every entry, so it can't be skipped.
 fn read_layout(file: cli.File?) -> List<Section> {
   named = file else return []
@@ -110,17 +94,15 @@ fn read_layout(file: cli.File?) -> List<Section> {
   layout
 }
 
-// The format has no end mark, so these are the only signs that the base's download failed.
-fn flaw_in_base(base: Source, catalog: Catalog) -> Text? {
-  claim (result is none) == (not base.ends_mid_line and catalog.base_has_entries)
+fn warn_of_findings(found: Findings) {
+  // This comes first, since it may be the cause of whatever else stops the run.
+  if found.flaw_in_base is some(message) { warn(message) }
 
-  if base.ends_mid_line {
-    return "{base.name}: the base doesn't end with a line break, so it may be cut short"
-  }
+  // This is how a mistyped platform in the base gets noticed.
+  if not found.left_out.is_empty() { warn("padlist: left out {platforms.listed(found.left_out)}") }
 
-  if catalog.base_has_entries { return none }
-  platform = catalog.scope.wanted else return "{base.name}: the base has no entries"
-  "{base.name}: the base has no entries for {platform}"
+  warn_of(found.invalid_lines)
+  warn_of(found.layout_problems)
 }
 
 fn load(options: Options, lists: Lists, needs_base: Bool = false) -> Catalog {
@@ -143,22 +125,9 @@ fn load(options: Options, lists: Lists, needs_base: Bool = false) -> Catalog {
   layout = read_layout(options.layout) + [Section { swaps: options.swap }]
   layers = lists.map(list => read_source(list.path()))
   (catalog, problems) = merge(layers, options.platform, layout)
-
-  // This is reported first, since it may be the cause of whatever else stops the run.
-  flaw = if needs_base { flaw_in_base(layers[0], catalog) } else { none }
-  if flaw is some(message) { warn(message) }
-
-  check_platforms(layers, catalog.scope, problems)
-  warn_of(problems)
-  layout_problems = catalog.layout_problems()
-  warn_of(layout_problems)
-  if not problems.is_empty() and not options.skip_invalid {
-    count = problems.size.with_noun("invalid line", "invalid lines")
-    fail Failure.bad_input("stopped by {count} (see --skip-invalid)")
-  }
-
-  if flaw is not none { fail Failure.bad_input("stopped by an unusable base") }
-  if not layout_problems.is_empty() { fail Failure.bad_input(invalid_layout) }
+  found = findings.judge(layers, catalog, problems, needs_base)
+  warn_of_findings(found)
+  if found.reason_to_stop(options.skip_invalid) is some(reason) { fail Failure.bad_input(reason) }
   catalog
 }
 

@@ -149,6 +149,8 @@ pub Tally is Shown {
   fn text(self) -> Text { "{@name} ({@lines.with_noun("line", "lines")})" }
 }
 
+pub fn listed(tallies: [Tally]) -> Text { tallies.map(each => "{each}").join(", ") }
+
 fn tally(lists: [Source], is_counted: fn([Text]) -> Bool) -> List<Tally> {
   var tallies = Map<Text, Tally>()
   for list in lists {
