@@ -1,7 +1,7 @@
 // The entries that are left once each list has been layered over the ones before it.
 import ./changes { Change }
 import ./devices { Device }
-import ./entries { Amendment, Entry, splits_a_stick }
+import ./entries { Amendment, Entry }
 import ./layouts { Section, swaps_for }
 import ./layering {
   after_change, after_lines, after_lists, base_has_an_entry, change_in, has_an_invalid_line,
@@ -45,7 +45,7 @@ pub fn Catalog.written_platform(self) -> Text? {
 }
 
 // The device's own entry, before the layout.
-pub fn Catalog.entry(self, device: Device) -> Entry? { try @slots.get(device)?.entry }
+pub fn Catalog.entry(self, device: Device) -> read Entry? { try @slots.get(device)?.entry }
 
 // Called once the first list has been applied.
 fn Catalog.end_base(edit self) {
@@ -57,7 +57,7 @@ fn Catalog.end_base(edit self) {
 }
 
 fn Catalog.would_displace(self, whole: Entry) -> Bool {
-  earlier = @slots.get(whole.device)?.entry else return false
+  earlier = @entry(whole.device) else return false
   conditions = whole.conditions()
   not conditions.is_empty() and conditions != earlier.conditions()
 }
@@ -70,7 +70,7 @@ fn Catalog.covered(self, selector: Selector) -> List<Device> {
 
   // Most corrections are for one identifier, which needs no search.
   if selector is :exact(device) {
-    return if @slots.get(device)?.entry is none { [] } else { [device] }
+    return if @entry(device) is none { [] } else { [device] }
   }
 
   @slots.filter_map((device, slot) => {
@@ -108,7 +108,7 @@ fn Catalog.put(edit self, entry: Entry, place: Place) {
 }
 
 // The entry of each covered device, as the amendment would leave it.
-fn Catalog.amended(self, selector: Selector, amendment: Amendment) -> List<Entry> {
+fn Catalog.preview_amendment(self, selector: Selector, amendment: Amendment) -> List<Entry> {
   claim fails == @refuses(:amend(selector, amendment))
   claim if succeeds {
     every entry in result {
@@ -148,7 +148,7 @@ fn Catalog.amend(edit self, selector: Selector, amendment: Amendment, place: Pla
   }
 
   // No entry is changed until all of them have accepted the amendment.
-  amended = @amended(selector, amendment)
+  amended = @preview_amendment(selector, amendment)
   for at, entry in amended {
     invariant every device: Device {
       before = (old self).entry(device)
@@ -205,7 +205,7 @@ fn Catalog.apply(edit self, change: Change, place: Place) {
 }
 
 // Whether `listed` is its device's merged entry, with its swaps applied and nothing else changed.
-pub spec fn Catalog.lists(self, listed: Entry) -> Bool {
+pub spec fn Catalog.is_laid_out(self, listed: Entry) -> Bool {
   @entry(listed.device) is some(entry)
     and listed.name == entry.name
     and identical(listed.extras, entry.extras)
@@ -213,7 +213,7 @@ pub spec fn Catalog.lists(self, listed: Entry) -> Bool {
 }
 
 pub fn Catalog.entries(self) -> List<Entry> {
-  claim every listed in result { @lists(listed) }
+  claim every listed in result { @is_laid_out(listed) }
 
   // An entry that no swap is aimed at is listed just as it was merged.
   claim every listed in result {
@@ -268,7 +268,9 @@ pub fn Catalog.layout_problems(self) -> List<Problem> {
 
 // The entry that a device receives.
 pub fn Catalog.choose(self, device: Device) -> Match? {
-  claim if result is some(chosen) { @lists(chosen.entry) and suits(chosen.entry.device, device) }
+  claim if result is some(chosen) {
+    @is_laid_out(chosen.entry) and suits(chosen.entry.device, device)
+  }
 
   // A device that has an entry of its own receives it.
   claim if @entry(device) is not none {
@@ -304,7 +306,7 @@ pub fn Catalog.last_change(self, device: Device) -> Place {
 // A maker settles a displacement by removing the device, or by leaving it with no condition.
 pub fn Catalog.unsettled_displacements(self) -> List<Displacement> {
   @displacements.filter(displacement => {
-    @slots.get(displacement.device)?.entry is some(entry) and not entry.conditions().is_empty()
+    @entry(displacement.device) is some(entry) and not entry.conditions().is_empty()
   })
 }
 
