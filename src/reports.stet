@@ -5,6 +5,7 @@ import ./devices { Device }
 import ./entries { Entry }
 import ./layouts
 import ./matching { Match }
+import ./sources { Place }
 
 pub fn displacement_lines(catalog: Catalog) -> List<Text> {
   catalog.unsettled_displacements().map(each => {
@@ -12,9 +13,13 @@ pub fn displacement_lines(catalog: Catalog) -> List<Text> {
   })
 }
 
+fn last_change(catalog: Catalog, device: Device) -> Place {
+  catalog.ledger.history(device).last_change()
+}
+
 // The line starts with the last place that changed the entry.
 fn conflict_line(catalog: Catalog, entry: Entry, conflict: Conflict) -> Text {
-  "{catalog.last_change(entry.device)}: {entry.name} ({entry.device}): {conflict}"
+  "{last_change(catalog, entry.device)}: {entry.name} ({entry.device}): {conflict}"
 }
 
 pub fn conflict_lines(catalog: Catalog) -> List<Text> {
@@ -53,7 +58,7 @@ pub fn verdict(device: Device, chosen: Match?) -> Text {
 
 fn describe_choice(catalog: Catalog, chosen: Match) -> List<Text> {
   var lines = List<Text>()
-  for event in catalog.history(chosen.entry.device) {
+  for event in catalog.ledger.history(chosen.entry.device).events {
     lines.push("  {event.action.name} at {event.place}")
   }
 
@@ -84,12 +89,12 @@ pub fn explanation(catalog: Catalog, device: Device, chosen: Match?) -> List<Tex
     listed = entry.device
     if listed.model != device.model or listed == chosen?.entry.device { continue }
     reason = why_passed_over(listed, device, chosen)
-    lines.push("not {listed} ({entry.name}, {catalog.last_change(listed)}): {reason}")
+    lines.push("not {listed} ({entry.name}, {last_change(catalog, listed)}): {reason}")
   }
 
-  for listed in catalog.removed() {
+  for listed in catalog.ledger.removed() {
     if listed.model != device.model { continue }
-    lines.push("not {listed}: removed at {catalog.last_change(listed)}")
+    lines.push("not {listed}: removed at {last_change(catalog, listed)}")
   }
 
   lines
