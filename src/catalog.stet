@@ -14,34 +14,26 @@ import ./platforms { Scope, Unknown }
 import ./sources { Invalid, Place, Problem, Source }
 
 pub type Catalog {
-  // Lines for any other platform are left out.
+  // Lines for any other platform were left out.
   pub readonly scope: Scope,
-  // How many of the lines that were applied spell the platform in each way.
-  spellings: Map<Text, Int> = Map(),
+  // The platform that each written entry has, in the spelling that it's written in.
+  pub readonly platform: Text?,
   // It's applied to entries on their way out, so that corrections are in the lists' own terms.
   pub readonly layout: List<Section>,
   // Whether the first list, by itself, left any device with an entry.
-  pub readonly base_has_entries: Bool = false,
+  pub readonly base_has_entries: Bool,
   // The entries, before the layout.
-  pub readonly ledger: Ledger = Ledger(),
+  pub readonly ledger: Ledger,
   // In the order of the lines.
-  displacements: List<Displacement> = [],
+  displacements: List<Displacement>,
 }
 
-// The platform that each written entry has.
-pub fn Catalog.written_platform(self) -> Text? {
-  platforms.commonest(@spellings) else @scope.wanted
-}
+// The entry as it's written or shown.
+pub fn Catalog.line(self, entry: Entry) -> Text {
+  // The claims of `build` and `show` go through this method, so it has to keep the platform.
+  claim result == entry.line(@platform)
 
-// Called once the first list has been applied.
-fn Catalog.end_base(edit self) {
-  claim @base_has_entries == any device: Device { @ledger.entry(device) is not none }
-  claim identical(@scope, old @scope) and @layout == old @layout
-  claim every device: Device {
-    identical(@ledger.entry(device), (old @ledger).entry(device))
-  }
-
-  @base_has_entries = @ledger.has_entries()
+  entry.line(@platform)
 }
 
 // Whether `listed` is its device's merged entry, with its swaps applied and nothing else changed.
@@ -129,11 +121,18 @@ pub fn Catalog.unsettled_displacements(self) -> List<Displacement> {
   @displacements.filter(displacement => not displacement.is_settled(@ledger))
 }
 
-fn Catalog.add_line(edit self, line: [u8], place: Place) {
-  spec change = change_in(line, old @scope)
-  claim identical(@scope, old @scope) and @layout == old @layout
+// What a merge has gathered from the lines so far.
+data Draft {
+  ledger: Ledger = Ledger(),
+  displacements: List<Displacement> = [],
+  // How many of the lines that were applied spell the platform in each way.
+  spellings: Map<Text, Int> = Map(),
+}
+
+fn Draft.add_line(edit self, line: [u8], place: Place, scope: Scope) {
+  spec change = change_in(line, scope)
   claim fails
-    == (is_unreadable(line, old @scope) or (change is some(asked) and (old @ledger).refuses(asked)))
+    == (is_unreadable(line, scope) or (change is some(asked) and (old @ledger).refuses(asked)))
   claim if fails { identical(self, old self) }
   claim if succeeds {
     every device: Device {
@@ -143,8 +142,8 @@ fn Catalog.add_line(edit self, line: [u8], place: Place) {
 
   bytes = sources.content(line) else return
   names = platforms.names_in_content(bytes)
-  @scope.refuse_unknown(names)
-  if not @scope.includes(names) { return }
+  scope.refuse_unknown(names)
+  if not scope.includes(names) { return }
   parsed = Change.parse(sources.decode(bytes))
   if parsed is :put(entry) and displacements.caused_by(entry, place, @ledger) is some(found) {
     @displacements.push(found)
@@ -187,18 +186,19 @@ pub fn merge(
     layering.an_unknown_platform_is_invalid(lists, platform, scope, n, index)
   }
 
-  var catalog = Catalog { scope: Scope(lists, platform), layout }, problems = List<Problem>()
+  run_scope = Scope(lists, platform)
+  var draft = Draft {}, base_has_entries = false, problems = List<Problem>()
   for n, list in lists {
-    invariant catalog.base_has_entries == (n > 0 and base_has_an_entry(lists, scope))
+    invariant base_has_entries == (n > 0 and base_has_an_entry(lists, scope))
     invariant every device: Device {
-      identical(catalog.ledger.entry(device), after_lists(lists[..n], scope, device))
+      identical(draft.ledger.entry(device), after_lists(lists[..n], scope, device))
     }
 
     for index, line in list.lines {
       invariant problems.is_empty() or has_an_invalid_line(lists, scope)
       invariant every device: Device {
         identical(
-          catalog.ledger.entry(device),
+          draft.ledger.entry(device),
           after_lines(lists[..n], list.lines[..index], scope, device),
         )
       }
@@ -214,14 +214,17 @@ pub fn merge(
         if is_invalid(lists[..n], list.lines, i, scope) { is_reported(list, i, problems) }
       }
 
-      // The catalog is at this point in the lists, so it refuses just the invalid lines.
+      // The draft is at this point in the lists, so it refuses just the invalid lines.
       prove if change_in(line, scope) is some(change) {
-        catalog.ledger.refuses(change)
+        draft.ledger.refuses(change)
           == layering.is_refused(change, lists[..n], list.lines[..index], scope)
       }
 
       place = list.place(index)
-      catalog.add_line(line, place) catch e {
+      draft.add_line(line, place, run_scope) catch e {
+        // Without this step, the prover searches for a long time.
+        prove is_invalid(lists[..n], list.lines, index, scope)
+
         problems.push(match e {
           Invalid(invalid) => Problem { place, reason: invalid.reason }
           Unknown(unknown) => Problem {
@@ -233,7 +236,16 @@ pub fn merge(
       }
     }
 
-    if n == 0 { catalog.end_base() }
+    if n == 0 { base_has_entries = draft.ledger.has_entries() }
+  }
+
+  catalog = Catalog {
+    scope: run_scope,
+    platform: platforms.commonest(draft.spellings) else platform,
+    layout,
+    base_has_entries,
+    ledger: take draft.ledger,
+    displacements: take draft.displacements,
   }
 
   (catalog, problems)

@@ -6,7 +6,7 @@ const revised = "030000005e0400008e02000015010000"
 // Returns the merged list, and then its problems.
 fn merged(lines: [Text]) -> List<Text> {
   (catalog, problems) = merge([source(lines)])
-  catalog.entries().map(entry => entry.line()) + problems.map(problem => "{problem}")
+  catalog.entries().map(entry => entry.line(none)) + problems.map(problem => "{problem}")
 }
 
 test "an amendment changes only what it names" {
@@ -84,7 +84,7 @@ test "whatever is made of a damaged list reads back the same" (position: u16, ne
   if new_byte is some(byte) { text[at] = byte } else { text.truncate(at) }
 
   (catalog, _) = merge([Source { name: "list", lines: text.split('\n').map(line => copy line) }])
-  for entry in catalog.entries() { expect Change.parse(entry.line()) == :put(entry) }
+  for entry in catalog.entries() { expect Change.parse(entry.line(none)) == :put(entry) }
 }
 
 // These are the pieces that could make a name or a value read differently the second time.
@@ -124,6 +124,6 @@ test "whatever --platform is accepted can be read from the written list" {
     line = "{pad},Pad,a:b0,platform:{platform},"
     (catalog, problems) = merge([source([line])])
     expect problems.is_empty()
-    expect catalog.entries().map(entry => entry.line(catalog.written_platform())) == [line]
+    expect catalog.entries().map(entry => catalog.line(entry)) == [line]
   }
 }

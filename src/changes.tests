@@ -5,7 +5,7 @@ fn parse_whole(line: Str) -> Entry {
   entry
 }
 
-fn rewritten(line: Str) -> Text { parse_whole(line).line() }
+fn rewritten(line: Str) -> Text { parse_whole(line).line(none) }
 
 test "a tidy line is written as it was read" {
   line = "{id},Pad: №1,b:b1,a:b0,a:h0.1,+leftx:-a2~,hint:!LABELS:=1,sdk>=:29,"
@@ -67,7 +67,7 @@ test "each pair that's passed on is kept" {
 
 test "any bindings read back in their order" (bindings: List<Binding>) {
   entry = Entry { ..parse_whole("{id},Pad"), bindings: Set.of(bindings).keys() }
-  expect parse_whole(entry.line()) == entry
+  expect parse_whole(entry.line(none)) == entry
 }
 
 // Each of these can come just before a binding.

@@ -12,7 +12,7 @@ pub data Entry {
   extras: Map<Text, Text> = Map(),
 }
 
-pub fn Entry.line(self, platform: Text? = none) -> Text {
+pub fn Entry.line(self, platform: Text?) -> Text {
   var line = "{@device},{@name},"
   for binding in @bindings { line.add("{binding},") }
   for key, value in @extras { line.add("{key}:{value},") }

@@ -169,16 +169,14 @@ fn refuse_to_overwrite(inputs: [cli.File], out: Path) {
 }
 
 fn built_lines(catalog: Catalog, sort: Bool) -> List<Text> {
-  spec unsorted = catalog.entries().map(entry => entry.line(catalog.written_platform()))
+  spec unsorted = catalog.entries().map(entry => catalog.line(entry))
   claim if sort { is_permutation(result, unsorted) } else { result == unsorted }
   claim if sort {
-    result
-      == ordering.sorted(catalog.entries()).map(entry => entry.line(catalog.written_platform()))
+    result == ordering.sorted(catalog.entries()).map(entry => catalog.line(entry))
   }
 
   entries = if sort { ordering.sorted(catalog.entries()) } else { catalog.entries() }
-  platform = catalog.written_platform()
-  entries.map(entry => entry.line(platform))
+  entries.map(entry => catalog.line(entry))
 }
 
 fn build(options: Options, lists: Lists, out: Path?, sort: Bool) -> u8 {
@@ -231,14 +229,11 @@ fn show(catalog: Catalog, selector: Selector) -> u8 {
   }
 
   claim if succeeds {
-    any print_report(lines) returned _ {
-      lines == shown.map(entry => entry.line(catalog.written_platform()))
-    }
+    any print_report(lines) returned _ { lines == shown.map(entry => catalog.line(entry)) }
   }
 
   covered = catalog.entries().filter(entry => selector.covers(entry.device))
-  platform = catalog.written_platform()
-  print_report(covered.map(entry => entry.line(platform)))
+  print_report(covered.map(entry => catalog.line(entry)))
   if covered.is_empty() { 1 } else { 0 }
 }
 

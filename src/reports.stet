@@ -66,7 +66,7 @@ fn describe_choice(catalog: Catalog, chosen: Match) -> List<Text> {
     lines.push("  swapped {exchange}")
   }
 
-  lines.push("  {chosen.entry.line(catalog.written_platform())}")
+  lines.push("  {catalog.line(chosen.entry)}")
   for conflict in conflicts.find(chosen.entry.bindings) { lines.push("  conflict: {conflict}") }
   lines
 }
