@@ -22,57 +22,78 @@ pub spec fn Change.is_aimed_at(self, device: Device) -> Bool {
 
 const extra_keys: List<Text> = entries.condition_keys + ["type", "face"]
 
-fn is_key(key: Str) -> Bool {
-  Target.parse(key) is not none or key is "crc" | "name" | "platform" or extra_keys.has(key)
+type PairKind = binding(Target) | name | crc | platform | extra
+
+fn kind_of(key: Str) -> PairKind? {
+  if Target.parse(key) is some(target) { return :binding(target) }
+  match key {
+    "name" => :name
+    "crc" => :crc
+    "platform" => :platform
+    else => if extra_keys.has(key) { :extra } else { none }
+  }
 }
 
-// Reads the pairs of any kind of line, as an amendment to the entries that it selects.
-fn parse_pairs(id: Str, fields: [Str]) -> (Selector, Amendment) {
-  // Otherwise a new binding would come after the old one, and lose to it.
+// The pairs of any kind of line.
+data Pairs {
+  // Every target that's named, including those that are bound to nothing.
+  targets: Set<Target> = Set(),
+  bindings: Set<Binding> = Set(),
+  name: Text? = none,
+  crc: Text? = none,
+  // It's only kept to notice a second one. platforms.stet reads it, before the line is parsed.
+  platform: Text? = none,
+  extras: Map<Text, Text> = Map(),
+}
+
+fn parse_input(text: Str) -> Input {
+  Input.parse(text)
+    else fail Invalid { reason: "`{text}` isn't an input such as b0, h0.1, a2, +a2 or a2~" }
+}
+
+// The value of a pair that isn't a binding. A line may give each of those only once.
+fn parse_value(key: Str, value: Str, earlier: Text?) -> Text {
+  refuse_swallowed_binding(value)
+  if earlier is not none { fail Invalid { reason: "`{key}` is given twice" } }
+  value
+}
+
+fn parse_pairs(fields: [Str]) -> Pairs {
   claim if succeeds {
-    every binding in result.1.bindings { result.1.targets.has(binding.target) }
+    every binding in result.bindings { result.targets.has(binding.target) }
   }
 
-  var targets = Set<Target>(), bindings = Set<Binding>(), others = Map<Text, Text>()
+  var pairs = Pairs {}
   for field in fields {
-    invariant every binding in bindings { targets.has(binding.target) }
+    invariant every binding in pairs.bindings { pairs.targets.has(binding.target) }
 
     if field.is_empty() { continue }
     (before, some(after)) = field.cut(':')
       else fail Invalid { reason: "`{field}` isn't a pair such as a:b0" }
     key = before.trim()
     value = after.trim()
-    if not is_key(key) { fail Invalid { reason: "`{key}` isn't a control" } }
-
-    if Target.parse(key) is some(target) {
-      targets.add(target)
-      if value.is_empty() { continue }
-      input = Input.parse(value)
-        else fail Invalid { reason: "`{value}` isn't an input such as b0, h0.1, a2, +a2 or a2~" }
-      bindings.add(Binding { target, input })
-    } else {
-      refuse_swallowed_binding(value)
-      if others.has(key) { fail Invalid { reason: "`{key}` is given twice" } }
-      others[key] = value
+    kind = kind_of(key) else fail Invalid { reason: "`{key}` isn't a control" }
+    match kind {
+      :binding(target) => {
+        pairs.targets.add(target)
+        if not value.is_empty() {
+          pairs.bindings.add(Binding { target, input: parse_input(value) })
+        }
+      }
+      :name => pairs.name = parse_value(key, value, pairs.name)
+      :crc => pairs.crc = parse_value(key, value, pairs.crc)
+      :platform => pairs.platform = parse_value(key, value, pairs.platform)
+      :extra => pairs.extras[key] = parse_value(key, value, pairs.extras.get(key))
     }
   }
 
-  selector = parse_selector(id, others.get("crc"))
-  name: Text? = others.get("name")
-  if name == "" { fail Invalid { reason: "the name is empty" } }
-  if name is some(text) and not is_name(text) {
-    fail Invalid { reason: "the name `{text}` looks like a pair" }
-  }
-
-  others.retain((key, _) => extra_keys.has(key))
-  (selector, Amendment { name, targets: targets.keys(), bindings: bindings.keys(), extras: others })
+  pairs
 }
 
 // A `crc` pair is another way to write the checksum that's part of an identifier.
 fn parse_selector(id: Str, crc: Text?) -> Selector {
   selector = Selector.parse(id) else {
-    if id.starts_with("model:") or id.starts_with("vendor:") { fail selectors.malformed(id) }
-
+    if selectors.has_a_prefix(id) { fail selectors.malformed(id) }
     fail Invalid { reason: "`{id}` isn't a device identifier of 32 hex digits" }
   }
 
@@ -89,7 +110,24 @@ fn parse_selector(id: Str, crc: Text?) -> Selector {
 // Without this test, a line that has no name would lose its first binding.
 fn is_name(text: Str) -> Bool {
   (key, value) = text.cut(':')
-  not text.is_empty() and (value is none or not is_key(key.trim()))
+  not text.is_empty() and (value is none or kind_of(key.trim()) is none)
+}
+
+// Reads any kind of line as an amendment to the entries that it selects.
+fn parse_amendment(id: Str, fields: [Str]) -> (Selector, Amendment) {
+  // Otherwise a new binding would come after the old one, and lose to it.
+  claim if succeeds {
+    every binding in result.1.bindings { result.1.targets.has(binding.target) }
+  }
+
+  Pairs { targets, bindings, name, crc, extras, .. } = parse_pairs(fields)
+  selector = parse_selector(id, crc)
+  if name == "" { fail Invalid { reason: "the name is empty" } }
+  if name is some(text) and not is_name(text) {
+    fail Invalid { reason: "the name `{text}` looks like a pair" }
+  }
+
+  (selector, Amendment { name, targets: targets.keys(), bindings: bindings.keys(), extras })
 }
 
 fn parse_entry(fields: [Str]) -> Entry {
@@ -98,15 +136,15 @@ fn parse_entry(fields: [Str]) -> Entry {
   }
 
   refuse_swallowed_binding(fields[1])
-  (selector, pairs) = parse_pairs(fields[0], fields[2..])
+  (selector, given) = parse_amendment(fields[0], fields[2..])
   :exact(device) = selector
     else fail Invalid { reason: "a full line needs one identifier, and not {selector}" }
-  Entry { device, name: fields[1], bindings: [] }.amended(pairs)
+  Entry { device, name: fields[1], bindings: [] }.amended(given)
 }
 
 fn parse_removal(id: Str, fields: [Str]) -> Selector {
-  (selector, pairs) = parse_pairs(id, fields)
-  if pairs.name is not none or not pairs.targets.is_empty() or not pairs.extras.is_empty() {
+  (selector, given) = parse_amendment(id, fields)
+  if given.name is not none or not given.targets.is_empty() or not given.extras.is_empty() {
     fail Invalid {
       reason: "a removal takes the whole entry. To unbind a control, write +ID,guide:",
     }
@@ -118,7 +156,7 @@ fn parse_removal(id: Str, fields: [Str]) -> Selector {
 pub fn Change.parse(line: Str) -> Change {
   fields = line.split(',').map(field => field.trim())
   if fields[0].strip_prefix("+") is some(id) {
-    (selector, amendment) = parse_pairs(id, fields[1..])
+    (selector, amendment) = parse_amendment(id, fields[1..])
     return :amend(selector, amendment)
   }
 

@@ -33,6 +33,9 @@ test "a line that can't be understood is refused with the reason" {
     ("{id},Pad,lefttriger:a2", "`lefttriger` isn't a control"),
     ("{id},Pad,a:0", "`0` isn't an input such as b0, h0.1, a2, +a2 or a2~"),
     ("{id},Pad,type:x,type:y", "`type` is given twice"),
+    ("+{id},name:,name:Pad", "`name` is given twice"),
+    ("+{id},crc:81b9,crc:81b9", "`crc` is given twice"),
+    ("{id},Pad,platform:,platform:Linux", "`platform` is given twice"),
     ("{id},Pad,crc:12345", "`crc:12345` isn't a checksum that fits {id}"),
     ("+{id},Pad,a:b0", "`Pad` isn't a pair such as a:b0"),
     ("+{id},name:", "the name is empty"),
@@ -45,6 +48,9 @@ test "a line that can't be understood is refused with the reason" {
     ("+model:{id},crc:81b9,a:b0", "`crc:81b9` needs one identifier, and not model:{id}"),
     ("-vendor:045e,crc:0000", "`crc:0000` needs one identifier, and not vendor:045e"),
     ("-vendor:045e,crc:", "`crc:` needs one identifier, and not vendor:045e"),
+    // A pair's fault comes before the selector's, and the selector's before the name's.
+    ("+0300,name:,q:b0", "`q` isn't a control"),
+    ("+0300,name:", "`0300` isn't a device identifier of 32 hex digits"),
   )
   expect Change.parse(line) fails Invalid { reason }
 }
