@@ -75,20 +75,14 @@ pub fn Entry.amended(self, amendment: Amendment) -> Entry {
   claim fails == splits_a_stick(amendment, self)
   claim if succeeds { result.device == @device }
   claim if succeeds { result.name == (amendment.name else @name) }
+
+  // Exactly what isn't named is kept, in its order. That includes the other half of a stick.
   claim if succeeds {
-    every binding in amendment.bindings { result.bindings.has(binding) }
+    result.bindings
+      == @bindings.filter(binding => not is_named(binding.target, amendment)) + amendment.bindings
   }
 
-  // A control that the amendment doesn't name keeps its bindings.
-  claim if succeeds {
-    every binding in @bindings {
-      if amendment.targets.all(target => target.control != binding.target.control) {
-        result.bindings.has(binding)
-      }
-    }
-  }
-
-  // So does each direction of a stick that it doesn't name, however that direction was bound.
+  // No direction of a stick that it doesn't name is lost, however that direction was bound.
   claim if succeeds {
     every binding in @bindings {
       every side: Target {
@@ -98,20 +92,6 @@ pub fn Entry.amended(self, amendment: Amendment) -> Entry {
         }
       }
     }
-  }
-
-  // Nothing is made up, and nothing old is left on a target that it names.
-  claim if succeeds {
-    every binding in result.bindings {
-      amendment.bindings.has(binding)
-        or (@bindings.has(binding) and not amendment.targets.has(binding.target))
-    }
-  }
-
-  // Exactly what isn't named is kept, in its order. That includes the other half of a stick.
-  claim if succeeds {
-    result.bindings
-      == @bindings.filter(binding => not is_named(binding.target, amendment)) + amendment.bindings
   }
 
   // A pair that's passed on has the amendment's value, or else its old one, and is never empty.
