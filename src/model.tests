@@ -135,14 +135,7 @@ data Fields {
   has_crc_pair: Bool,
 }
 
-type Line =
-  | put(Pad, Fields)
-  | amend(Pad, Fields)
-  | remove(Pad)
-  | amend_all(Group, Fields)
-  | remove_all(Group)
-  | foreign(Pad)
-  | garbled(Pad)
+type Line = put(Pad, Fields) | amend(Aim, Fields) | remove(Aim) | foreign(Pad) | garbled(Pad)
 
 fn passed_on(fields: Fields) -> List<(Extra, Value)> {
   fields.extras.group_by(extra => extra.0).map((_, given) => given[0])
@@ -169,10 +162,9 @@ fn pairs_text(fields: Fields) -> Text {
 fn line_text(line: Line) -> Text {
   match line {
     :put(pad, fields) => "{fields_text(pad, fields, "{pad.name},")}platform:Linux,\n"
-    :amend(pad, fields) => "+{fields_text(pad, fields, "")}\n"
-    :remove(pad) => "-{id(pad)}\n"
-    :amend_all(group, fields) => "+{group.selector()},{pairs_text(fields)}\n"
-    :remove_all(group) => "-{group.selector()}\n"
+    :amend(:one(pad), fields) => "+{fields_text(pad, fields, "")}\n"
+    :amend(aim, fields) => "+{aim.selector()},{pairs_text(fields)}\n"
+    :remove(aim) => "-{aim.selector()}\n"
     :foreign(pad) => "{id(pad)},Foreign,a:b9,platform:Windows,\n"
     :garbled(pad) => "+{id(pad)},a:b9,oops\n"
   }
@@ -224,16 +216,36 @@ fn Row.fill(edit self, fields: Fields, place: Str) {
   @extras.retain(extra => extra.1 != :empty)
 }
 
-fn is_in(row: Row?, group: Group) -> Bool { row is some(found) and group.has(found.pad) }
+// `rows` has a place for each pad.
+fn is_valid(line: Line, rows: [Row?]) -> Bool {
+  listed = rows.filter_map(row => row)
+  match line {
+    :put(_, _) | :foreign(_) => true
+    :amend(aim, fields) =>
+      reaches(aim, listed) and not listed.any(row => aim.has(row.pad) and row.refuses(fields))
+    :remove(aim) => reaches(aim, listed)
+    :garbled(_) => false
+  }
+}
 
-// Returns the rows in the order of their first lines, the places of the invalid lines, and the
-// warnings about conditions.
-fn layered(files: [(Str, List<Line>)]) -> (List<Row>, List<Text>, List<Text>) {
-  var rows = List<Row?>.filled(Pad.all.size, none), order = List<Pad>(), invalid = List<Text>()
-  var warnings = List<(Pad, Text)>()
+data Layered {
+  // In the order of their first lines.
+  rows: List<Row>,
+  invalid_places: List<Text>,
+  condition_warnings: List<Text>,
+}
+
+fn layered(files: [(Str, List<Line>)]) -> Layered {
+  var rows = List<Row?>.filled(Pad.all.size, none), order = List<Pad>()
+  var invalid_places = List<Text>(), warnings = List<(Pad, Text)>()
   for (file, lines) in files {
     for index, line in lines {
       place = "{file}:{index + 1}"
+      if not is_valid(line, rows) {
+        invalid_places.push("{place}:")
+        continue
+      }
+
       match line {
         :put(pad, fields) => {
           var row = Row { pad, name: pad.name }
@@ -250,29 +262,23 @@ fn layered(files: [(Str, List<Line>)]) -> (List<Row>, List<Text>, List<Text>) {
           rows[Int(pad)] = row
           order.push_unique(pad)
         }
-        :amend(pad, fields) if rows[Int(pad)]?.refuses(fields) == false => {
-          edit row = rows[Int(pad)] else panic("the row is there")
-          row.fill(fields, place)
+        :amend(aim, fields) => for edit each in rows {
+          if edit each is some(row) and aim.has(row.pad) { row.fill(fields, place) }
         }
-        :remove(pad) if rows[Int(pad)] is not none => rows[Int(pad)] = none
-        :amend_all(group, fields)
-            if rows.any(row => is_in(row, group))
-              and not rows.any(row => is_in(row, group) and row?.refuses(fields) == true) => {
-          for edit each in rows {
-            if edit each is some(row) and group.has(row.pad) { row.fill(fields, place) }
-          }
+        :remove(aim) => for pad in Pad.all {
+          if aim.has(pad) { rows[Int(pad)] = none }
         }
-        :remove_all(group) if rows.any(row => is_in(row, group)) =>
-          rows = rows.map(row => if is_in(row, group) { none } else { row })
-        :amend(_, _) | :remove(_) | :amend_all(_, _) | :remove_all(_) | :garbled(_) =>
-          invalid.push("{place}:")
-        :foreign(_) => {}
+        :foreign(_) | :garbled(_) => {}
       }
     }
   }
 
   warnings.retain(((pad, _)) => rows[Int(pad)] is some(row) and not row.conditions().is_empty())
-  (order.filter_map(pad => rows[Int(pad)]), invalid, warnings.map(warning => warning.1))
+  Layered {
+    rows: order.filter_map(pad => rows[Int(pad)]),
+    invalid_places,
+    condition_warnings: warnings.map(warning => warning.1),
+  }
 }
 
 fn pair_text(pair: (Slot, Wire), swaps: [Exchange]) -> Text {
@@ -381,7 +387,8 @@ test "matches a plain model" (
   pad: Pad,
   shown: Aim,
 ) with scenarios {
-  (rows, invalid, warnings) = layered([("community", community), ("fixes", fixes)])
+  Layered { rows, invalid_places, condition_warnings } =
+    layered([("community", community), ("fixes", fixes)])
 
   // Selectors that cover nothing are tried by themselves, since they stop everything else.
   blocks = drawn_blocks.map(block => Block {
@@ -406,7 +413,7 @@ test "matches a plain model" (
     expect built.exit_code == if rows.is_empty() { 2 } else { 0 }
     expect built.stdout == rows.map(row => "{row_text(row, layout)}\n").join("")
     expect built.stderr.lines().filter(line => line.contains("conditions")).map(line => "{line}")
-      == warnings
+      == condition_warnings
 
     sorted = run_command("build {inputs} --sort")
     expect sorted == CommandResult {
@@ -417,7 +424,7 @@ test "matches a plain model" (
     write_file("out", "last list\n")
     saved = run_command("build {strict} -o out")
     expect (saved.exit_code, read_file("out"))
-      == if invalid.is_empty() and not rows.is_empty() {
+      == if invalid_places.is_empty() and not rows.is_empty() {
         (0, built.stdout)
       } else {
         (2, "last list\n")
@@ -430,7 +437,7 @@ test "matches a plain model" (
     expect built.stderr.lines().filter(line => line.ends_with("one input"))
       == checked.stdout.lines()
     places = checked.stderr.lines().map(line => "{line.cut(' ').0}")
-    expect places.filter(place => place != "padlist:") == invalid
+    expect places.filter(place => place != "padlist:") == invalid_places
 
     covered = rows.filter(row => shown.has(row.pad))
     showing = run_command("show {shown.selector()} {inputs}")
@@ -476,16 +483,16 @@ test "a selector's line acts as if it were written out, or else changes nothing"
   pad: Pad,
 ) with scenarios {
   community: List<Line> = entries.map(((listed, fields)) => :put(listed, fields))
-  (rows, _, _) = layered([("community", community)])
+  rows = layered([("community", community)]).rows
   covered = rows.filter(row => group.has(row.pad))
   (line, written_out): (Line, List<Line>) = if amendment is some(fields) {
     is_refused = covered.any(row => row.refuses(fields))
     (
-      :amend_all(group, fields),
-      if is_refused { [] } else { covered.map(row => Line.amend(row.pad, fields)) },
+      :amend(:group(group), fields),
+      if is_refused { [] } else { covered.map(row => Line.amend(:one(row.pad), fields)) },
     )
   } else {
-    (:remove_all(group), covered.map(row => Line.remove(row.pad)))
+    (:remove(:group(group)), covered.map(row => Line.remove(:one(row.pad))))
   }
 
   scenarios.run(main.main, autostart: false, () => {
@@ -516,8 +523,8 @@ test "a download is built only if it ends with a line and has an entry of its ow
   size = each(whole.size, Int(position) % (whole.size + 1))
   download = whole[..size]
   arrived = community[..download.count(byte => byte == '\n')]
-  (base_rows, _, _) = layered([("community", copy arrived)])
-  (rows, _, _) = layered([("community", copy arrived), ("fixes", fixes)])
+  base_rows = layered([("community", copy arrived)]).rows
+  rows = layered([("community", copy arrived), ("fixes", fixes)]).rows
   refusal: Str? = if size != lines[..arrived.size].sum(line => line.size) {
     "community: the base doesn't end with a line break"
   } else if base_rows.is_empty() {
