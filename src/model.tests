@@ -135,7 +135,40 @@ data Fields {
   has_crc_pair: Bool,
 }
 
-type Line = put(Pad, Fields) | amend(Aim, Fields) | remove(Aim) | foreign(Pad) | garbled(Pad)
+// Names that have one key are one platform.
+table Name     | text: Str            | key: Str   | is_usual: Bool {
+  linux        | "Linux"              | "linux"    | true
+  shouted      | "LINUX"              | "linux"    | true
+  quiet        | "linux"              | "linux"    | true
+  windows      | "windows"            | "windows"  | true
+  mac          | "MAC OS X"           | "mac"      | true
+  android      | "Android"            | "android"  | true
+  ios          | "IOS"                | "ios"      | true
+  typo         | "Linx"               | "typo"     | false
+  remark       | "Linux # our kernel" | "remark"   | false
+  accented     | "système"            | "accented" | false
+  half_shouted | "SYSTèME"            | "accented" | false
+  all_shouted  | "SYSTÈME"            | "other"    | false
+}
+
+fn platform_pair(spelling: Str?) -> Text {
+  if spelling is some(text) { "platform:{text}," } else { "" }
+}
+
+fn platform_pairs(names: [Name]) -> Text { names.map(name => platform_pair(name.text)).join("") }
+
+type Damage = garbled_entry | garbled_amendment | latin1
+type Action = put(Pad, Fields) | amend(Aim, Fields) | remove(Aim) | damaged(Pad, Damage)
+
+// The drawn lists are built for Linux, so a line for Windows is left out.
+type LinuxOrWindows = Name where it.key == "linux" or it.key == "windows"
+
+data Line { action: Action, platform: LinuxOrWindows? = none }
+
+fn Line.is_foreign(self) -> Bool { @platform is some(name) and name.key != "linux" }
+
+// A list of these needs no `-p`.
+type LinuxLine = Line where not it.is_foreign()
 
 fn passed_on(fields: Fields) -> List<(Extra, Value)> {
   fields.extras.group_by(extra => extra.0).map((_, given) => given[0])
@@ -159,16 +192,23 @@ fn pairs_text(fields: Fields) -> Text {
   text
 }
 
-fn line_text(line: Line) -> Text {
-  match line {
-    :put(pad, fields) => "{fields_text(pad, fields, "{pad.name},")}platform:Linux,\n"
-    :amend(:one(pad), fields) => "+{fields_text(pad, fields, "")}\n"
-    :amend(aim, fields) => "+{aim.selector()},{pairs_text(fields)}\n"
-    :remove(aim) => "-{aim.selector()}\n"
-    :foreign(pad) => "{id(pad)},Foreign,a:b9,platform:Windows,\n"
-    :garbled(pad) => "+{id(pad)},a:b9,oops\n"
+fn action_bytes(action: Action) -> List<u8> {
+  match action {
+    :put(pad, fields) => concat([fields_text(pad, fields, "{pad.name},")])
+    :amend(:one(pad), fields) => concat(["+{fields_text(pad, fields, "")}"])
+    :amend(aim, fields) => concat(["+{aim.selector()},{pairs_text(fields)}"])
+    :remove(aim) => concat(["-{aim.selector()},"])
+    :damaged(pad, :garbled_entry) => concat(["{id(pad)},Pad,oops,"])
+    :damaged(pad, :garbled_amendment) => concat(["+{id(pad)},a:b9,oops,"])
+    :damaged(pad, :latin1) => concat(["{id(pad)},Man", [0xe9], "tte,"])
   }
 }
+
+fn line_bytes(line: Line) -> List<u8> {
+  concat([action_bytes(line.action), "{platform_pair(line.platform?.text)}\n"])
+}
+
+fn list_bytes(lines: [Line]) -> List<u8> { lines.flat_map(line_bytes) }
 
 data Row {
   pad: Pad,
@@ -217,14 +257,14 @@ fn Row.fill(edit self, fields: Fields, place: Str) {
 }
 
 // `rows` has a place for each pad.
-fn is_valid(line: Line, rows: [Row?]) -> Bool {
+fn is_valid(action: Action, rows: [Row?]) -> Bool {
   listed = rows.filter_map(row => row)
-  match line {
-    :put(_, _) | :foreign(_) => true
+  match action {
+    :put(_, _) => true
     :amend(aim, fields) =>
       reaches(aim, listed) and not listed.any(row => aim.has(row.pad) and row.refuses(fields))
     :remove(aim) => reaches(aim, listed)
-    :garbled(_) => false
+    :damaged(_, _) => false
   }
 }
 
@@ -233,20 +273,24 @@ data Layered {
   rows: List<Row>,
   invalid_places: List<Text>,
   condition_warnings: List<Text>,
+  // One for each valid line that names the platform.
+  spellings: List<Name>,
 }
 
 fn layered(files: [(Str, List<Line>)]) -> Layered {
-  var rows = List<Row?>.filled(Pad.all.size, none), order = List<Pad>()
+  var rows = List<Row?>.filled(Pad.all.size, none), order = List<Pad>(), spellings = List<Name>()
   var invalid_places = List<Text>(), warnings = List<(Pad, Text)>()
   for (file, lines) in files {
     for index, line in lines {
       place = "{file}:{index + 1}"
-      if not is_valid(line, rows) {
+      if line.is_foreign() { continue }
+      if not is_valid(line.action, rows) {
         invalid_places.push("{place}:")
         continue
       }
 
-      match line {
+      if line.platform is some(name) { spellings.push(name) }
+      match line.action {
         :put(pad, fields) => {
           var row = Row { pad, name: pad.name }
           row.fill(fields, place)
@@ -268,7 +312,7 @@ fn layered(files: [(Str, List<Line>)]) -> Layered {
         :remove(aim) => for pad in Pad.all {
           if aim.has(pad) { rows[Int(pad)] = none }
         }
-        :foreign(_) | :garbled(_) => {}
+        :damaged(_, _) => {}
       }
     }
   }
@@ -278,7 +322,22 @@ fn layered(files: [(Str, List<Line>)]) -> Layered {
     rows: order.filter_map(pad => rows[Int(pad)]),
     invalid_places,
     condition_warnings: warnings.map(warning => warning.1),
+    spellings,
   }
+}
+
+fn commonest(spellings: [Name]) -> Name? {
+  in_byte_order: List<Name> = [:shouted, :linux, :quiet]
+  var chosen: Name? = none, most = 0
+  for name in in_byte_order {
+    count = spellings.count(other => other == name)
+    if count > most {
+      chosen = name
+      most = count
+    }
+  }
+
+  chosen
 }
 
 fn pair_text(pair: (Slot, Wire), swaps: [Exchange]) -> Text {
@@ -294,10 +353,14 @@ fn pair_text(pair: (Slot, Wire), swaps: [Exchange]) -> Text {
   "{pair.0.sign}{control}:{pair.1.text}"
 }
 
-fn row_text(row: Row, layout: [Block]) -> Text {
+fn row_text(row: Row, layout: [Block], platform: Name?) -> Text {
   pairs = row.pairs.map(pair => "{pair_text(pair, swaps_of(row.pad, layout))},").join("")
   extras = row.extras.map(((extra, value)) => "{extra.key}:{value.text},").join("")
-  "{id(row.pad)},{row.name},{pairs}{extras}platform:Linux,"
+  "{id(row.pad)},{row.name},{pairs}{extras}{platform_pair(platform?.text)}"
+}
+
+fn rows_text(rows: [Row], layout: [Block], platform: Name?) -> Text {
+  rows.map(row => "{row_text(row, layout, platform)}\n").join("")
 }
 
 fn expected_conflicts(rows: [Row], layout: [Block]) -> List<Text> {
@@ -387,8 +450,9 @@ test "matches a plain model" (
   pad: Pad,
   shown: Aim,
 ) with scenarios {
-  Layered { rows, invalid_places, condition_warnings } =
+  Layered { rows, invalid_places, condition_warnings, spellings } =
     layered([("community", community), ("fixes", fixes)])
+  platform = commonest(spellings + [:linux])
 
   // Selectors that cover nothing are tried by themselves, since they stop everything else.
   blocks = drawn_blocks.map(block => Block {
@@ -402,8 +466,8 @@ test "matches a plain model" (
     // These make sure that the base has an entry for Linux, and then take it out again.
     write_file("base", "xinput,Pad,platform:Linux\n")
     write_file("undo", "-xinput\n")
-    write_file("community", community.map(line_text).join(""))
-    write_file("fixes", fixes.map(line_text).join(""))
+    write_file("community", list_bytes(community))
+    write_file("fixes", list_bytes(fixes))
     write_file("layout", swaps_text(in_file) + blocks.map(block_text).join(""))
     swaps = in_options.map(each => " --swap {each.first}={each.second}").join("")
     strict = "base undo community fixes -p Linux --layout layout{swaps}"
@@ -411,15 +475,13 @@ test "matches a plain model" (
 
     built = run_command("build {inputs}")
     expect built.exit_code == if rows.is_empty() { 2 } else { 0 }
-    expect built.stdout == rows.map(row => "{row_text(row, layout)}\n").join("")
+    expect built.stdout == rows_text(rows, layout, platform)
     expect built.stderr.lines().filter(line => line.contains("conditions")).map(line => "{line}")
       == condition_warnings
 
     sorted = run_command("build {inputs} --sort")
-    expect sorted == CommandResult {
-      ..built,
-      stdout: sorted_rows(rows).map(row => "{row_text(row, layout)}\n").join(""),
-    }
+    expect sorted
+      == CommandResult { ..built, stdout: rows_text(sorted_rows(rows), layout, platform) }
 
     write_file("out", "last list\n")
     saved = run_command("build {strict} -o out")
@@ -441,7 +503,7 @@ test "matches a plain model" (
 
     covered = rows.filter(row => shown.has(row.pad))
     showing = run_command("show {shown.selector()} {inputs}")
-    expect showing.stdout == covered.map(row => "{row_text(row, layout)}\n").join("")
+    expect showing.stdout == rows_text(covered, layout, platform)
     expect showing.exit_code == if covered.is_empty() { 1 } else { 0 }
 
     write_file("drawn", drawn_blocks.map(block_text).join(""))
@@ -461,7 +523,7 @@ test "matches a plain model" (
       lines = explained.stdout.lines()
       if received(rows, pad) is some((row, how)) {
         expect (explained.exit_code, lines[0]) == (0, "{id(pad)} receives {row.name}: {how}")
-        expect lines.has("  {row_text(row, layout)}")
+        expect lines.has("  {row_text(row, layout, platform)}")
         applied = if arguments == inputs { swaps_of(row.pad, layout) } else { [] }
         expect lines.filter(line => line.starts_with("  swapped")).map(line => "{line}")
           == applied.map(each => "  swapped {each.first}={each.second}")
@@ -482,24 +544,25 @@ test "a selector's line acts as if it were written out, or else changes nothing"
   later: List<Line>,
   pad: Pad,
 ) with scenarios {
-  community: List<Line> = entries.map(((listed, fields)) => :put(listed, fields))
+  community =
+    entries.map(((listed, fields)) => Line { action: :put(listed, fields), platform: :linux })
   rows = layered([("community", community)]).rows
   covered = rows.filter(row => group.has(row.pad))
-  (line, written_out): (Line, List<Line>) = if amendment is some(fields) {
+  (aimed_action, written_out): (Action, List<Action>) = if amendment is some(fields) {
     is_refused = covered.any(row => row.refuses(fields))
     (
       :amend(:group(group), fields),
-      if is_refused { [] } else { covered.map(row => Line.amend(:one(row.pad), fields)) },
+      if is_refused { [] } else { covered.map(row => Action.amend(:one(row.pad), fields)) },
     )
   } else {
-    (:remove(:group(group)), covered.map(row => Line.remove(:one(row.pad))))
+    (:remove(:group(group)), covered.map(row => Action.remove(:one(row.pad))))
   }
 
   scenarios.run(main.main, autostart: false, () => {
-    write_file("community", "xinput,Pad,platform:Linux\n" + community.map(line_text).join(""))
-    write_file("aimed", line_text(line))
-    write_file("written", written_out.map(line_text).join(""))
-    write_file("later", later.map(line_text).join(""))
+    write_file("community", concat(["xinput,Pad,platform:Linux\n", list_bytes(community)]))
+    write_file("aimed", line_bytes(Line { action: aimed_action }))
+    write_file("written", written_out.flat_map(action => line_bytes(Line { action })))
+    write_file("later", list_bytes(later))
     aimed = run_command("build community aimed later -p Linux --skip-invalid")
     written = run_command("build community written later -p Linux --skip-invalid")
     expect (aimed.exit_code, aimed.stdout) == (0, written.stdout)
@@ -518,13 +581,13 @@ test "a download is built only if it ends with a line and has an entry of its ow
   fixes: List<Line>,
   position: u16,
 ) with scenarios {
-  lines = community.map(line => concat([line_text(line)]))
+  lines = community.map(line_bytes)
   whole = lines.flatten()
   size = each(whole.size, Int(position) % (whole.size + 1))
   download = whole[..size]
   arrived = community[..download.count(byte => byte == '\n')]
   base_rows = layered([("community", copy arrived)]).rows
-  rows = layered([("community", copy arrived), ("fixes", fixes)]).rows
+  Layered { rows, spellings, .. } = layered([("community", copy arrived), ("fixes", fixes)])
   refusal: Str? = if size != lines[..arrived.size].sum(line => line.size) {
     "community: the base doesn't end with a line break"
   } else if base_rows.is_empty() {
@@ -537,7 +600,7 @@ test "a download is built only if it ends with a line and has an entry of its ow
 
   scenarios.run(main.main, autostart: false, () => {
     write_file("community", download)
-    write_file("fixes", fixes.map(line_text).join(""))
+    write_file("fixes", list_bytes(fixes))
     write_file("linux", "xinput,Pad,platform:Linux\n-xinput\n")
     write_file("out", "last list\n")
     built = run_command("build community fixes linux -p Linux --skip-invalid -o out")
@@ -546,7 +609,7 @@ test "a download is built only if it ends with a line and has an entry of its ow
       expect built.stderr.contains(message)
     } else {
       expect (built.exit_code, read_file("out"))
-        == (0, rows.map(row => "{row_text(row, [])}\n").join(""))
+        == (0, rows_text(rows, [], commonest(spellings + [:linux])))
     }
   })
 }
@@ -590,23 +653,6 @@ test "a line for another platform is counted once, whatever else it holds" (
     }
   })
 }
-
-// Names that have one key are one platform.
-table Name     | text: Str            | key: Str   | is_usual: Bool {
-  linux        | "Linux"              | "linux"    | true
-  shouted      | "LINUX"              | "linux"    | true
-  windows      | "windows"            | "windows"  | true
-  mac          | "MAC OS X"           | "mac"      | true
-  android      | "Android"            | "android"  | true
-  ios          | "IOS"                | "ios"      | true
-  typo         | "Linx"               | "typo"     | false
-  remark       | "Linux # our kernel" | "remark"   | false
-  accented     | "système"            | "accented" | false
-  half_shouted | "SYSTèME"            | "accented" | false
-  all_shouted  | "SYSTÈME"            | "other"    | false
-}
-
-fn platform_pairs(names: [Name]) -> Text { names.map(name => "platform:{name.text},").join("") }
 
 test "a correction is applied or reported, unless it's for another known platform" (
   in_base: List<Name>,
@@ -653,46 +699,21 @@ test "a correction is applied or reported, unless it's for another known platfor
   })
 }
 
-table Label | pair: Str {
-  unnamed   | ""
-  usual     | "platform:Linux,"
-  shouted   | "platform:LINUX,"
-  quiet     | "platform:linux,"
-}
-
-type Attempt = put | amend | amend_all | remove | garbled | latin1
-
-fn attempt_line(attempt: Attempt, pad: Pad, label: Label) -> List<u8> {
-  match attempt {
-    :put => concat(["{id(pad)},Pad,a:b0,{label.pair}\n"])
-    :amend => concat(["+{id(pad)},b:b0,{label.pair}\n"])
-    :amend_all => concat(["+vendor:{pad.vendor},b:b0,{label.pair}\n"])
-    :remove => concat(["-{id(pad)},{label.pair}\n"])
-    :garbled => concat(["{id(pad)},Pad,oops,{label.pair}\n"])
-    :latin1 => concat(["{id(pad)},Man", [0xe9], "tte,{label.pair}\n"])
-  }
-}
-
-test "skipping the invalid lines builds the same list as deleting them" (
-  attempts: List<(Attempt, Pad, Label)>,
-) with scenarios {
+test "skipping the invalid lines builds the same list as deleting them" (drawn: List<LinuxLine>)
+    with scenarios {
   options = each("", " -p linux")
-  var listed = Set<Pad>()
-  for (attempt, pad, _) in attempts {
-    if attempt == :put { listed.add(pad) }
-    if attempt == :remove { listed.swap_remove(pad) }
-  }
-
-  exit_code: u8 = if listed.is_empty() { 2 } else { 0 }
+  exit_code: u8 = if layered([("all", drawn)]).rows.is_empty() { 2 } else { 0 }
   scenarios.run(main.main, autostart: false, () => {
-    lines = attempts.map(((attempt, pad, label)) => attempt_line(attempt, pad, label))
+    lines = drawn.map(line => line_bytes(line))
     write_file("all", lines.flatten())
     skipping = run_command("build all --skip-invalid{options}")
 
     var valid = List<u8>()
     for index, line in lines {
       is_skipped = skipping.stderr.lines().any(message => {
-        message.starts_with("all:{index + 1}: ") and not message.ends_with("compete for one input")
+        message.starts_with("all:{index + 1}: ")
+          and not message.ends_with("compete for one input")
+          and not message.ends_with("which has other conditions")
       })
 
       if not is_skipped { valid.extend(line) }
@@ -705,50 +726,17 @@ test "skipping the invalid lines builds the same list as deleting them" (
   })
 }
 
-// The labels of the valid lines.
-fn valid_labels(attempts: [(Attempt, Pad, Label)]) -> List<Label> {
-  var listed = Set<Pad>(), labels = List<Label>()
-  for (attempt, pad, label) in attempts {
-    is_valid = match attempt {
-      :put => true
-      :amend | :remove => listed.has(pad)
-      :amend_all => listed.any(other => other.vendor == pad.vendor)
-      :garbled | :latin1 => false
-    }
-
-    if is_valid { labels.push(label) }
-    if attempt == :put { listed.add(pad) }
-    if attempt == :remove { listed.swap_remove(pad) }
-  }
-
-  labels
-}
-
 test "the platform is spelled as most valid lines have it, wherever they are" (
-  community: List<(Attempt, Pad, Label)>,
-  fixes: List<(Attempt, Pad, Label)>,
+  community: List<LinuxLine>,
+  fixes: List<LinuxLine>,
   is_asked_for: Bool,
 ) with scenarios {
-  labels = valid_labels(community + fixes)
-  in_byte_order: List<Label> = [:shouted, :usual, :quiet]
-  var pair = if is_asked_for { "platform:LiNuX," } else { "" }, most = 0
-  for label in in_byte_order {
-    count = labels.count(other => other == label)
-    if count > most {
-      pair = label.pair
-      most = count
-    }
-  }
-
+  spellings = layered([("community", community), ("fixes", fixes)]).spellings
+  asked_for: Str? = if is_asked_for { "LiNuX" } else { none }
+  pair = platform_pair(commonest(spellings)?.text else asked_for)
   scenarios.run(main.main, autostart: false, () => {
-    write_file("community", concat([
-      "xinput,Own\n",
-      community.flat_map(((attempt, pad, label)) => attempt_line(attempt, pad, label)),
-    ]))
-    write_file(
-      "fixes",
-      fixes.flat_map(((attempt, pad, label)) => attempt_line(attempt, pad, label)),
-    )
+    write_file("community", concat(["xinput,Own\n", list_bytes(community)]))
+    write_file("fixes", list_bytes(fixes))
     inputs = "community fixes --skip-invalid {if is_asked_for { "-p LiNuX" } else { "" }}"
     for command in ["build", "build --sort", "show xinput", "explain xinput"] {
       lines = run_command("{command} {inputs}").stdout.lines().map(line => "{line.trim()}")
