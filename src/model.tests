@@ -210,6 +210,14 @@ fn line_bytes(line: Line) -> List<u8> {
 
 fn list_bytes(lines: [Line]) -> List<u8> { lines.flat_map(line_bytes) }
 
+// No drawn line or selector reaches `xinput`, so a test can count on this entry whatever is drawn.
+fn spare_entry(platform: Name?) -> Text { "xinput,Spare,{platform_pair(platform?.text)}\n" }
+
+const remove_spare = "-xinput\n"
+
+// `-p` is refused if the lists name only other platforms. These lines name it, and leave no entry.
+fn just_naming(platform: Name) -> Text { spare_entry(platform) + remove_spare }
+
 data Row {
   pad: Pad,
   name: Text,
@@ -477,9 +485,9 @@ fn with_inputs(inputs: Inputs, scene: fn(Run)) {
   }
 
   scenarios.run(main.main, autostart: false, () => {
-    // These make sure that the base has an entry for Linux, and then take it out again.
-    write_file("base", "xinput,Pad,platform:Linux\n")
-    write_file("undo", "-xinput\n")
+    // A build needs a base that has an entry. The model only sees that in the platform's spelling.
+    write_file("base", spare_entry(:linux))
+    write_file("undo", remove_spare)
     write_file("community", list_bytes(inputs.community))
     write_file("fixes", list_bytes(inputs.fixes))
     write_file("layout", swaps_text(inputs.in_file) + blocks.map(block_text).join(""))
@@ -610,7 +618,8 @@ test "a selector's line acts as if it were written out, or else changes nothing"
   }
 
   scenarios.run(main.main, autostart: false, () => {
-    write_file("community", concat(["xinput,Pad,platform:Linux\n", list_bytes(community)]))
+    // With the spare entry, no build is refused for being empty.
+    write_file("community", concat([spare_entry(:linux), list_bytes(community)]))
     write_file("aimed", line_bytes(Line { action: aimed_action }))
     write_file("written", written_out.flat_map(action => line_bytes(Line { action })))
     write_file("later", list_bytes(later))
@@ -652,7 +661,7 @@ test "a download is built only if it ends with a line and has an entry of its ow
   scenarios.run(main.main, autostart: false, () => {
     write_file("community", download)
     write_file("fixes", list_bytes(fixes))
-    write_file("linux", "xinput,Pad,platform:Linux\n-xinput\n")
+    write_file("linux", just_naming(:linux))
     write_file("out", "last list\n")
     built = run_command("build community fixes linux -p Linux --skip-invalid -o out")
     if refusal is some(message) {
@@ -692,15 +701,17 @@ test "a line for another platform is counted once, whatever else it holds" (
       ",platform:Windows",
       after.flat_map(scrap_bytes),
     ])
-    write_file("list", concat(["xinput,Pad,platform:Windows\n", own, foreign, "\n"]))
+
+    // The spare entry comes first, so that the scraps can't change how the count is labeled.
+    write_file("list", concat([spare_entry(:windows), own, foreign, "\n"]))
     built = run_command("build list -p Linux")
     drawn = (before + after).filter(scrap => scrap is :bytes(_)).flat_map(scrap_bytes)
     if not drawn.contains("platform") {
-      expect built == CommandResult { stdout: own, stderr: "padlist: left out Windows (2 lines)\n" }
+      expect built == CommandResult { stdout: own, stderr: "padlist: left out windows (2 lines)\n" }
     } else if not foreign.lower_ascii().contains("linux") {
       // The bytes may name more platforms, which have counts of their own.
       expect (built.exit_code, built.stdout) == (0, own)
-      expect built.stderr.starts_with("padlist: left out Windows (2 lines)")
+      expect built.stderr.starts_with("padlist: left out windows (2 lines)")
     }
   })
 }
@@ -712,8 +723,10 @@ test "a correction is applied or reported, unless it's for another known platfor
 ) with scenarios {
   // Each correction has an entry of its own to amend.
   ids = List.filled_by(in_fixes.size, n => "0300000001000000{n.hex(4)}000000000000")
-  var base = "xinput,Pad,{platform_pairs([wanted])}\n-xinput\n"
+  var base = just_naming(wanted)
   for listed in ids { base.add("{listed},Pad\n") }
+
+  // A base's line names its platform even if it's invalid.
   for name in in_base { base.add("xinput,Pad,oops,{platform_pairs([name])}\n") }
 
   var fixes = "", built = "", reported = List<Text>()
@@ -786,12 +799,13 @@ test "the platform is spelled as most valid lines have it, wherever they are" (
   asked_for: Str? = if is_asked_for { "LiNuX" } else { none }
   pair = platform_pair(commonest(spellings)?.text else asked_for)
   scenarios.run(main.main, autostart: false, () => {
-    write_file("community", concat(["xinput,Own\n", list_bytes(community)]))
+    // The spare entry names no platform, and gives every command a line to print.
+    write_file("community", concat([spare_entry(none), list_bytes(community)]))
     write_file("fixes", list_bytes(fixes))
     inputs = "community fixes --skip-invalid {if is_asked_for { "-p LiNuX" } else { "" }}"
     for command in ["build", "build --sort", "show xinput", "explain xinput"] {
       lines = run_command("{command} {inputs}").stdout.lines().map(line => "{line.trim()}")
-      expect lines.has("xinput,Own,{pair}")
+      expect lines.has("xinput,Spare,{pair}")
       if command.starts_with("build") {
         expect lines.all(line => line.ends_with(pair))
         write_file("built", lines.map(line => "{line}\n").join(""))
