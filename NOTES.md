@@ -14,14 +14,16 @@
 11. If the same lines are valid, their order never changes how the platform is spelled.
 
 ## Other rules
+These are the ones that neither SPEC.md nor README.md gives.
+
 Matching
-- The revision is an identifier's bytes 12 and 13, if it has the usual form of bus, vendor and product. An identifier that's made from a name has no revision and no vendor, and nor do the older forms and `xinput`.
-- Bytes 2 and 3 are a checksum of the device's name. An entry that has one is only for devices with the same, and an entry that has none is for any. The right revision counts for more than the right checksum.
+- An entry that has the device's checksum beats one that has none, but the right revision counts for more.
+- An identifier's model is all of it but the checksum and the revision.
 - If only other revisions are listed, a device gets the first of those that suit it best, so that building a list doesn't change the answer.
-- A `crc:` pair is the same checksum, and is written as part of the identifier.
+- A `crc:` pair is another way to give an identifier's checksum, and is written as part of the identifier.
 
 Selectors
-- `model:` and `vendor:` are in lower case, with no blank after the colon. `xinput` is an identifier, and its own model.
+- `model:` and `vendor:` are in lower case, with no blank after the colon. `xinput` is its own model.
 - A selector only sees the entries for the run's platform.
 - A `crc:` pair makes a `model:` or `vendor:` line invalid whatever its value, even if it's empty.
 - If several entries would refuse a line, the message names the first in the unsorted list's order.
@@ -40,7 +42,6 @@ Lists
 - A later line that names two platforms is invalid if either is unknown.
 - If the choice of platform stops the run, the only invalid lines reported are those with an unknown platform.
 - A valid line counts toward the platform's spelling even if its entry is later replaced or removed. Messages that count platforms spell each as it's first found.
-- `--out` can't be one of the inputs.
 
 Conditions
 - They're compared as text, so `sdk>=:29` and `sdk>=:029` differ. An empty one, such as `hint:`, is no condition.
@@ -52,13 +53,14 @@ The base
 - What's wrong with it is reported first, even if invalid lines or the choice of platform stop the build too.
 
 Layouts and conflicts
-- Each selector of a `for` has to cover an entry by itself, even if no swap follows. It's no error if `except` takes away all that the others cover, or none of it. `all` isn't a selector, so it needs no entry and can't follow `except`.
+- A `for` line's selectors are checked even if no swap follows. It's no error if `except` takes away all that the others cover, or none of it. `all` isn't a selector, so it needs no entry and can't follow `except`.
 - Each selector that covers nothing is reported as it's spelled, after the lists' invalid lines, even if those or the base stop the run too. A malformed layout stops it before the lists are read.
 - A stick's axis can be swapped only with another, and a button or a trigger with any other button or trigger. An invalid layout always stops the run.
 - Two bindings compete if they use one button, a common direction of one hat, or overlapping parts of one axis, even for the same control. Inverting makes no difference.
 - A conflict is shown at the last line that changed its entry, and names the controls as they are after the layout. A correction names them as they are before it.
 
 Translating
+- `leftx:a0` gives the reading unchanged, and so does `+leftx:+a0,-leftx:-a0`. `leftx:a0~` negates it, except at -32768 and 32767. Half of a stick never moves into the other half.
 - A binding stretches its input's range over its control's, so `leftx:+a0` is for an axis that runs from 0 to 32767, and gives -32768 at 0. Likewise `+leftx:a0` is halfway at 0, and `+leftx:+a0~` at its end. `check` doesn't warn of these.
 - An input that a sample leaves out moves nothing. That differs from reading 0, which is halfway for a trigger on a whole axis.
 - An axis or a half presses a button from halfway through its range. A reading of 0 is in both halves, and a half moves nothing when the reading is in the other one.
