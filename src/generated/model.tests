@@ -1,8 +1,8 @@
 // A plain model of the program. It works on the drawn values and not on text, and shares no code
 // with the program.
 import ./drawn {
-  Action, Aim, Block, Exchange, Extra, Fields, Group, Line, Name, Pad, Slot, Value, Wire, id,
-  passed_on, platform_pair,
+  Action, Aim, Block, Exchange, Extra, Fields, Line, Name, Pad, Slot, Value, Wire, id, passed_on,
+  platform_pair,
 }
 
 fn is_one_model(a: Pad, b: Pad) -> Bool {
